@@ -1,0 +1,42 @@
+// Sets of up to 64 things, each held in one word. Thing i is bit i.
+
+pub const capacity = 64
+
+pub type Mask = u64
+pub type Index = u8 where it < capacity
+pub type Count = Int where 0 <= it <= capacity
+
+pub inline fn has(mask: Mask, index: Int) -> Bool {
+  0 <= index < capacity and (mask >> index) & 1 == 1
+}
+
+pub inline fn only(index: Index) -> Mask { u64(1) << index }
+
+// Returns the set of the first `count` things.
+pub inline fn first(count: Count) -> Mask {
+  claim every index in 0..64 { has(result, index) == (index < count) } by bits
+
+  // A shift by 64 isn't allowed, so the full word is a case of its own.
+  if count == capacity { u64.max_value() } else { (u64(1) << count) - 1 }
+}
+
+// Lists a set's members, lowest first.
+pub inline fn members(mask: Mask) -> Members { Members { remaining: mask } }
+
+pub type Members { remaining: Mask }
+
+pub Members is Iterator {
+  inline fn next(edit self) -> Index? {
+    if @remaining == 0 { return none }
+    lowest = Index(@remaining.trailing_zeros())
+    @remaining &= @remaining - 1
+    lowest
+  }
+}
+
+// Returns the union of the rows that `chosen` picks out.
+pub inline fn union_of(rows: [Mask; capacity], chosen: Mask) -> Mask {
+  var union: Mask = 0
+  for index in members(chosen) { union |= rows[index] }
+  union
+}
