@@ -1,0 +1,72 @@
+import tasks
+
+const small = """
+  # The performers can come first.
+  performer Ada Quill: *Captain, mate
+  performer Bo:  Captain , * Mate,
+  performer New Hire
+
+  role Captain: Harbor, Act 2: Storm
+  role Mate: Act 2: Storm
+  scene Harbor
+  scene Act 2: Storm
+  """
+
+fn refusal(text: Str) -> Text {
+  _ = parse(text) catch error { return "{error.line_number else 0}: {error.message}" }
+  "accepted"
+}
+
+test "a file becomes masks" {
+  company = parse(small)
+  expect company.performers.list(company.performers.all()) == "Ada Quill, Bo, New Hire"
+  expect company.learned[..3] == [0b11, 0b11, 0] and company.knowers[..2] == [0b011, 0b011]
+  expect company.usual_cast[..2] == [0, 1]
+  expect company.scenes.list(company.scenes_with(0b01)) == "Harbor, Act 2: Storm"
+  expect company.scenes.list(company.scenes_with(0b10)) == "Act 2: Storm"
+}
+
+test "a file from Windows reads the same" {
+  expect parse("\u{feff}" + small.replace("\n", "\r\n")).learned == parse(small).learned
+}
+
+test "a mistake is explained, with its line" {
+  expect refusal("# nothing") == "0: there are no roles"
+  expect refusal("\nsinger Ada") == "2: a line has to begin with scene, role or performer"
+  expect refusal("role") == "1: the name is missing"
+  expect refusal("performer Ada *Mate")
+    == "1: a name can't have a comma or a star, and a list follows a colon"
+  expect refusal("scene Rain, Again")
+    == "1: a name can't have a comma or a star, and a list follows a colon"
+  expect refusal("role A\u{1b}[2J") == "1: a name can't have a tab or another control character"
+  expect refusal("role Mate\nrole MATE") == "2: there is already a role called MATE"
+  expect refusal("role Mate: Storm") == "1: there is no scene called \"Storm\""
+  expect refusal("role Mate\nperformer Ada: *Mat") == "2: there is no role called \"Mat\""
+}
+
+test "the usual cast has one performer for each role, and nobody twice" {
+  expect refusal("role A\nperformer Ada: A") == "1: nobody usually plays A: mark someone with *A"
+  expect refusal("role A\nperformer Ada: *A\nperformer Bo: *A") == "3: Ada already plays A"
+  expect refusal("role A\nrole B\nperformer Ada: *A, *B")
+    == "3: a performer can have only one usual role"
+}
+
+test "there can be 64 of each kind, and no more" {
+  var text = ""
+  for n in 0..64 {
+    text.add("scene s{n}\nrole r{n}: s{n}\nperformer p{n}: *r{n}\n")
+  }
+
+  company = parse(text)
+  expect company.learned[63] == 1 << 63 and company.appearances[63] == 1 << 63
+
+  kind = each(Kind.all)
+  expect refusal(text + "{kind.name} extra") == "193: there can be at most 64 {kind.name}s"
+}
+
+test "a damaged file is read or refused, and never panics" (position: u16, new_byte: u8?) {
+  var input = copy small.bytes
+  at = Int(position) % input.size
+  if new_byte is some(byte) { input[at] = byte } else { input.truncate(at) }
+  _ = tasks.isolated(limits: tasks.Limits { cpu: :total(1s) }, () => refusal(input.utf8_lossy()))
+}
