@@ -12,6 +12,12 @@ pub inline fn has(mask: Mask, index: Int) -> Bool {
 
 pub inline fn only(index: Index) -> Mask { u64(1) << index }
 
+pub inline fn without(mask: Mask, index: Index) -> Mask {
+  claim every other in 0..64 { has(result, other) == (has(mask, other) and other != index) } by bits
+
+  mask & ~only(index)
+}
+
 // Returns the set of the first `count` things.
 pub inline fn first(count: Count) -> Mask {
   claim every index in 0..64 { has(result, index) == (index < count) } by bits
