@@ -46,3 +46,8 @@ pub inline fn union_of(rows: [Mask; capacity], chosen: Mask) -> Mask {
   for index in members(chosen) { union |= rows[index] }
   union
 }
+
+pub proof fn removing_leaves_one_fewer(mask: Mask, index: Index) {
+  require has(mask, index)
+  claim without(mask, index).count_ones() == mask.count_ones() - 1 by bits
+}

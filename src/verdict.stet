@@ -100,3 +100,46 @@ spec fn can_play(company: Company, absent: Performers, performer: Int, role: Int
 spec fn is_present(company: Company, absent: Performers, performer: Int) -> Bool {
   0 <= performer < company.performers.count() and not has(absent, performer)
 }
+
+// The harm that must never happen: calling off a show that some cast could have performed.
+pub proof fn a_shortage_rules_out_every_cast(
+  company: Company,
+  absent: Performers,
+  shortage: Shortage,
+  cast: Cast,
+) {
+  require is_shortage(company, absent, shortage)
+  claim not is_cover(company, absent, cast)
+
+  if is_cover(company, absent, cast) {
+    each_role_takes_a_performer(cast, shortage.roles, shortage.available)
+  }
+}
+
+// The pigeonhole principle, by taking away one role and its performer at a time.
+proof fn each_role_takes_a_performer(cast: Cast, roles: Roles, performers: Performers) {
+  require every role in 0..64 {
+    if has(roles, role) { has(performers, cast[role]) }
+  }
+
+  require every a in 0..64 {
+    every b in 0..a {
+      if has(roles, a) and has(roles, b) { cast[a] != cast[b] }
+    }
+  }
+
+  claim roles.count_ones() <= performers.count_ones()
+  decreases roles.count_ones()
+
+  if roles != 0 {
+    role = masks.Index(roles.trailing_zeros())
+    prove has(roles, role) by bits
+    masks.removing_leaves_one_fewer(roles, role)
+    masks.removing_leaves_one_fewer(performers, cast[role])
+    each_role_takes_a_performer(
+      cast,
+      masks.without(roles, role),
+      masks.without(performers, cast[role]),
+    )
+  }
+}
