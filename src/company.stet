@@ -12,7 +12,8 @@ pub type Scenes = Mask
 // Who plays each role. Entries past the last role mean nothing.
 pub type Cast = [Performer; capacity]
 
-// `learned` and `knowers` are one relation, stored both ways so that a search can go either way.
+// Who knows a role and who usually plays it are each stored both ways, so that a search can go
+// either way. A performer's `usual_role` is a set of one role, or of none.
 pub type Company {
   pub performers: Names = Names.new(),
   pub roles: Names = Names.new(),
@@ -20,7 +21,8 @@ pub type Company {
   pub readonly learned: [Roles; capacity] = [0; capacity],       // by performer
   pub readonly knowers: [Performers; capacity] = [0; capacity],  // by role
   pub appearances: [Scenes; capacity] = [0; capacity],           // by role
-  pub usual_cast: Cast = [0; capacity],
+  pub readonly usual_role: [Roles; capacity] = [0; capacity],    // by performer
+  pub readonly usual_cast: Cast = [0; capacity],
 }
 
 pub fn Company.new() -> Company { Company {} }
@@ -28,6 +30,11 @@ pub fn Company.new() -> Company { Company {} }
 pub fn Company.teach(edit self, performer: Performer, role: Role) {
   @learned[performer] |= masks.only(role)
   @knowers[role] |= masks.only(performer)
+}
+
+pub fn Company.set_usual_role(edit self, performer: Performer, role: Role) {
+  @usual_role[performer] = masks.only(role)
+  @usual_cast[role] = performer
 }
 
 // Returns everyone who knows at least one of the roles.

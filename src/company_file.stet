@@ -110,7 +110,7 @@ fn read_learned_roles(edit company: Company, edit cast_roles: Roles, entry: Entr
       fail mistake(entry.line_number, "{rival} already plays {company.roles.name(role)}")
     }
 
-    company.usual_cast[role] = entry.index
+    company.set_usual_role(entry.index, role)
     cast_roles |= masks.only(role)
   }
 }

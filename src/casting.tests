@@ -1,0 +1,67 @@
+import random
+import ./company_file
+import ./model { Troupe, mask_of }
+
+fn moves(company: Company, cast: Cast) -> Int {
+  members(company.roles.all()).filter(role => cast[role] != company.usual_cast[role]).size
+}
+
+fn model_shortage(troupe: Troupe, absent: [Int]) -> Shortage {
+  roles = troupe.short_roles(absent)
+  Shortage { roles: mask_of(roles), available: mask_of(troupe.available(roles, absent)) }
+}
+
+test "in a small company, any absence gets the model's fewest moves or its shortage" (seed: u64) {
+  troupe = Troupe.random(seed, 1, 8)
+  company = company_file.parse(troupe.file())
+  for size in 0..=troupe.learned.size {
+    for absent in troupe.absences(size) {
+      match cover(company, mask_of(absent)) {
+        :goes_on(cast) => expect troupe.fewest_moves(absent) == moves(company, cast)
+        :canceled(shortage) => {
+          expect troupe.fewest_moves(absent) is none
+          expect shortage == model_shortage(troupe, absent)
+        }
+      }
+    }
+  }
+}
+
+test "in a full company, the verdict is the model's" (seed: u64) {
+  troupe = Troupe.random(seed, 64, 64)
+  var rng = random.new(seed), order = model.numbers(64)
+  rng.shuffle(edit order)
+  absent = order[..1 + rng.below(4)]
+  match cover(company_file.parse(troupe.file()), mask_of(absent)) {
+    :goes_on(_) => expect troupe.goes_on(absent)
+    :canceled(shortage) => expect shortage == model_shortage(troupe, absent)
+  }
+}
+
+// Bo steps up for Ada, and Cy for Bo. Once Cy is out too, it's best to send Bo back.
+test "a later absence can undo an earlier move" {
+  company = company_file.parse("""
+    role Captain
+    role Mate
+    role Cook
+    performer Ada: *Captain
+    performer Cy: Mate
+    performer Bo: *Mate, Captain
+    performer Di: *Cook, Captain, Mate
+    performer Ed: Cook
+    """)
+  expect cover(company, 0b01) is :goes_on(cast) and cast[..3] == [2, 1, 3]
+  expect cover(company, 0b11) is :goes_on(cast) and cast[..3] == [3, 2, 4]
+}
+
+test "a chain can run through all 64 performers" {
+  var text = "performer p0: *r0\n"
+  for n in 1..63 { text.add("performer p{n}: *r{n}, r{n - 1}\n") }
+  for n in 0..63 { text.add("role r{n}\n") }
+  company = company_file.parse(text + "performer swing: r62")
+  expect cover(company, only(0)) is :goes_on(cast) and moves(company, cast) == 63
+  expect cover(company, only(0) | only(63))
+    == :canceled(Shortage { roles: masks.first(63), available: masks.first(63) - 1 })
+  expect cover(company, masks.first(64))
+    == :canceled(Shortage { roles: masks.first(63), available: 0 })
+}

@@ -1,0 +1,116 @@
+// A slow and plain version of the spec, with lists in place of masks. It calls none of the program.
+import random
+
+// Performers, roles and scenes are numbers, and their names are p0, r0, s0 and so on.
+pub data Troupe {
+  learned: List<List<Int>>,      // by performer
+  usual: List<Int>,              // by role
+  appearances: List<List<Int>>,  // by role
+}
+
+const scene_count = 4
+
+pub fn numbers(count: Int) -> List<Int> { List.filled_by(count, number => number) }
+
+// Each performer knows a few roles besides their own, and up to five have no usual role.
+pub fn Troupe.random(seed: u64, min_size: Int, max_size: Int) -> Troupe {
+  var rng = random.new(seed)
+  size = max_size - min(rng.below(max_size - min_size + 1), rng.below(max_size - min_size + 1))
+  role_count = size - rng.below(min(size, 6))
+  var order = numbers(size)
+  rng.shuffle(edit order)
+  usual = copy order[..role_count]
+
+  density = 1 + rng.below(4)
+  var learned = List<List<Int>>(), appearances = List<List<Int>>()
+  for performer in 0..size {
+    learned.push(numbers(role_count).filter(role => {
+      usual[role] == performer or rng.below(role_count + 2) < density
+    }))
+  }
+
+  for _ in 0..role_count {
+    appearances.push(numbers(scene_count).filter(_ => rng.below(2) == 0))
+  }
+
+  Troupe { learned, usual, appearances }
+}
+
+pub fn Troupe.file(self) -> Text {
+  var text = ""
+  for scene in 0..scene_count { text.add("scene s{scene}\n") }
+  for role, scenes in @appearances { text.add("role r{role}: {named("s", scenes)}\n") }
+  for performer, roles in @learned {
+    items = roles.map(role => if @usual[role] == performer { "*r{role}" } else { "r{role}" })
+    text.add("performer p{performer}: {items.join(", ")}\n")
+  }
+
+  text
+}
+
+pub fn named(prefix: Str, items: [Int]) -> Text { items.map(item => "{prefix}{item}").join(", ") }
+
+pub fn Troupe.roles(self) -> List<Int> { numbers(@usual.size) }
+
+pub fn Troupe.available(self, roles: [Int], absent: [Int]) -> List<Int> {
+  numbers(@learned.size).filter(performer => {
+    not absent.has(performer) and roles.any(role => @learned[performer].has(role))
+  })
+}
+
+// Tries every cast for the roles from `role` on. Returns none if there isn't one.
+pub fn Troupe.fewest_moves(self, taken: [Int], role: Int = 0) -> Int? {
+  if role == @usual.size { return 0 }
+  @available([role], taken)
+    .filter_map(performer => {
+      rest = try @fewest_moves(taken + [performer], role + 1)
+      rest + Int(performer != @usual[role])
+    })
+    .min()
+}
+
+// Counts how many of the roles can be filled at once, by the textbook's search from scratch.
+fn Troupe.most_filled(self, roles: [Int], absent: [Int]) -> Int {
+  var playing = Map<Int, Int>()
+  for role in roles {
+    var tried = copy absent
+    _ = @fill(role, edit playing, edit tried)
+  }
+
+  playing.size
+}
+
+fn Troupe.fill(self, role: Int, edit playing: Map<Int, Int>, edit tried: List<Int>) -> Bool {
+  for performer, roles in @learned {
+    if not roles.has(role) or tried.has(performer) { continue }
+    tried.push(performer)
+    if playing.get(performer) is some(other) and not @fill(other, edit playing, edit tried) {
+      continue
+    }
+
+    playing[performer] = role
+    return true
+  }
+
+  false
+}
+
+pub fn Troupe.goes_on(self, absent: [Int]) -> Bool { @most_filled(@roles(), absent) == @usual.size }
+
+// Returns the roles that a fullest casting could leave vacant.
+pub fn Troupe.short_roles(self, absent: [Int]) -> List<Int> {
+  most = @most_filled(@roles(), absent)
+  @roles().filter(role => @most_filled(@roles().filter(other => other != role), absent) == most)
+}
+
+// Returns every set of `size` performers, in dictionary order.
+pub fn Troupe.absences(self, size: Int) -> List<List<Int>> {
+  if size == 0 { return [[]] }
+  @absences(size - 1).flat_map(start => {
+    numbers(@learned.size)
+      .filter(next => start.all(each => each < next))
+      .map(next => start + [next])
+  })
+}
+
+pub fn mask_of(items: [Int]) -> u64 { items.sum(item => u64(1) << item) }
