@@ -1,0 +1,60 @@
+// Words a verdict for the stage manager.
+import unicode
+import ./company { Cast, Company, Performers, Role, Roles }
+import ./masks { members }
+import ./names { Names }
+import ./verdict { Shortage, Verdict }
+
+// Returns a sheet that lists every role, or else the reason that the show can't go on.
+pub fn full_sheet(company: Company, absent: Performers, verdict: Verdict) -> Text {
+  var text = "Absent: {listed(company.performers, absent, "nobody")}\n"
+  match verdict {
+    :goes_on(cast) => {
+      rows = members(company.roles.all()).map(role => role_row(company, cast, role))
+      text.add("The show goes on.\n\n{unicode.format_table(rows, [])}")
+      changed = changed_roles(company, cast)
+      if changed != 0 {
+        text.add("\nScenes to rehearse: {scenes_with(company, changed)}\n")
+      }
+    }
+    :canceled(shortage) => text.add(shortage_lines(company, shortage))
+  }
+
+  text
+}
+
+fn role_row(company: Company, cast: Cast, role: Role) -> List<Text> {
+  var row: List<Text> = [company.roles.name(role), company.performers.name(cast[role])]
+  usual = company.usual_cast[role]
+  if cast[role] != usual { row.push("in place of {company.performers.name(usual)}") }
+  row
+}
+
+fn shortage_lines(company: Company, shortage: Shortage) -> Text {
+  role_count = shortage.roles.count_ones().with_noun("role", "roles")
+  performer_count = shortage.available.count_ones().with_noun("performer", "performers")
+  """
+    The show can't go on: {performer_count} for {role_count}.
+      Roles: {company.roles.list(shortage.roles)}
+      Available: {listed(company.performers, shortage.available, "nobody")}
+      Scenes at risk: {scenes_with(company, shortage.roles)}
+
+    """
+}
+
+fn changed_roles(company: Company, cast: Cast) -> Roles {
+  var changed: Roles = 0
+  for role in 0..company.roles.count() {
+    changed |= u64(cast[role] != company.usual_cast[role]) << role
+  }
+
+  changed
+}
+
+fn scenes_with(company: Company, roles: Roles) -> Text {
+  listed(company.scenes, company.scenes_with(roles), "none")
+}
+
+fn listed(names: Names, chosen: masks.Mask, if_empty: Str) -> Text {
+  if chosen == 0 { if_empty } else { names.list(chosen) }
+}
