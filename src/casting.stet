@@ -105,7 +105,13 @@ pub inline fn Casting.dropping(self, performer: Performer, repairs: Repairs) -> 
   next
 }
 
-// The shortage has every role that some fullest casting would leave vacant, so it doesn't depend on
+pub inline fn Casting.verdict(self, company: Company) -> Verdict {
+  claim verdict.is_right(company, @absent, result)
+
+  verdict.checked(company, @absent, @proposal(company))
+}
+
+// A shortage has every role that some fullest casting would leave vacant, so it doesn't depend on
 // which of them this casting did.
 inline fn Casting.proposal(self, company: Company) -> Verdict {
   if @vacant == 0 { return :goes_on(@cast) }

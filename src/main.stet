@@ -4,6 +4,7 @@
 import cli
 import io
 import system
+import ./absences { AbsenceSize }
 import ./casting
 import ./company { Company, Performers }
 import ./company_file
@@ -21,8 +22,15 @@ import ./sheets
 type Command =
   // print the cover sheet for when these people are out
   | cover(file: cli.File, absent: List<Text>)
+  // print the usual cast, and the changes to it for every set of absences
+  | sheets(file: cli.File, SheetOptions)
+
+data SheetOptions {
+  up_to: AbsenceSize = 1,  // the most people who are out at once
+}
 
 Command is cli.Cli
+SheetOptions is cli.Cli { up_to as "-n --up-to N" }
 
 table Outcome | exit_code: u8 {
   fine        | 0
@@ -48,6 +56,7 @@ fn main() -> u8 {
 fn run(command: Command) -> Outcome {
   match command {
     :cover(file, names) => print_cover(load(file), names)
+    :sheets(file, options) => print_sheets(load(file), options.up_to)
   }
 }
 
@@ -69,6 +78,24 @@ fn print_cover(company: Company, absent_names: [Text]) -> Outcome {
   verdict = casting.cover(company, absent)
   print(sheets.full_sheet(company, absent, verdict))
   if verdict is :goes_on(_) { :fine } else { :canceled }
+}
+
+// There can be gigabytes of sheets, so each is printed as it's found.
+fn print_sheets(company: Company, up_to: AbsenceSize) -> Outcome {
+  io.with_stdout(add => {
+    var text = sheets.full_sheet(company, 0, casting.cover(company, 0))
+    add(text)
+    for size in 1..=up_to {
+      absences.each_absence(company, size, repaired => {
+        text.clear()
+        text.add("\n")
+        sheets.add_short_sheet(edit text, company, repaired.absent, repaired.verdict(company))
+        add(text)
+      })
+    }
+  })
+
+  :fine
 }
 
 fn print(text: Str) { io.with_stdout(add => add(text)) }

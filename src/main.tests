@@ -82,6 +82,38 @@ test "a failure names the roles that are short of performers" with scenarios {
   })
 }
 
+test "the sheets are the usual cast, and then the changes for each absence" with scenarios {
+  with_tool(() => {
+    write_file("duo", "scene Storm\nrole Mate: Storm\nperformer Ada: *Mate\nperformer Bo: Mate\n")
+    singles = """
+      Absent: nobody
+      The show goes on.
+
+      Mate  Ada
+
+      Absent: Ada
+      The show goes on, with 1 change.
+        Mate: Bo
+        Scenes to rehearse: Storm
+
+      Absent: Bo
+      The show goes on, with no changes.
+
+      """
+    pairs = """
+
+      Absent: Ada, Bo
+      The show can't go on: 0 performers for 1 role.
+        Roles: Mate
+        Available: nobody
+        Scenes at risk: Storm
+
+      """
+    expect run_command("sheets duo") == CommandResult { stdout: singles }
+    expect run_command("sheets duo --up-to 4") == CommandResult { stdout: singles + pairs }
+  })
+}
+
 test "bad input is refused with 2" with scenarios {
   with_tool(() => {
     write_file("typo", "role Mate\nperformer Ada: *Mat\n")
@@ -90,6 +122,7 @@ test "bad input is refused with 2" with scenarios {
     expect run_command("cover typo") == refused("typo:2: there is no role called \"Mat\"")
     expect run_command("cover empty") == refused("empty: there are no roles")
     expect run_command("cover gone") == refused("\"gone\": no such file or folder")
+    expect run_command("sheets show --up-to {each(0, 5)}").exit_code == 2
     expect run_command("").exit_code == 2
   })
 }

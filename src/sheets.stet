@@ -3,10 +3,12 @@ import unicode
 import ./company { Cast, Company, Performers, Role, Roles }
 import ./masks { members }
 import ./names { Names }
-import ./verdict { Shortage, Verdict }
+import ./verdict { Shortage, Verdict, is_right }
 
 // Returns a sheet that lists every role, or else the reason that the show can't go on.
 pub fn full_sheet(company: Company, absent: Performers, verdict: Verdict) -> Text {
+  proved require is_right(company, absent, verdict)
+
   var text = "Absent: {listed(company.performers, absent, "nobody")}\n"
   match verdict {
     :goes_on(cast) => {
@@ -21,6 +23,32 @@ pub fn full_sheet(company: Company, absent: Performers, verdict: Verdict) -> Tex
   }
 
   text
+}
+
+// Adds a sheet that lists only the roles that change hands.
+pub fn add_short_sheet(edit text: Text, company: Company, absent: Performers, verdict: Verdict) {
+  proved require is_right(company, absent, verdict)
+
+  text.add("Absent: {company.performers.list(absent)}\n")
+  match verdict {
+    :goes_on(cast) => add_changes(edit text, company, cast)
+    :canceled(shortage) => text.add(shortage_lines(company, shortage))
+  }
+}
+
+fn add_changes(edit text: Text, company: Company, cast: Cast) {
+  changed = changed_roles(company, cast)
+  if changed == 0 {
+    text.add("The show goes on, with no changes.\n")
+    return
+  }
+
+  text.add("The show goes on, with {changed.count_ones().with_noun("change", "changes")}.\n")
+  for role in members(changed) {
+    text.add("  {company.roles.name(role)}: {company.performers.name(cast[role])}\n")
+  }
+
+  text.add("  Scenes to rehearse: {scenes_with(company, changed)}\n")
 }
 
 fn role_row(company: Company, cast: Cast, role: Role) -> List<Text> {
