@@ -9,6 +9,7 @@ import ./casting
 import ./company { Company, Performers }
 import ./company_file
 import ./masks
+import ./risks
 import ./sheets
 
 // Checks a musical's understudy cover. FILE has lines like these:
@@ -24,13 +25,20 @@ type Command =
   | cover(file: cli.File, absent: List<Text>)
   // print the usual cast, and the changes to it for every set of absences
   | sheets(file: cli.File, SheetOptions)
+  // list the combinations of absences that would cancel the show
+  | risks(file: cli.File, SurveyOptions)
 
 data SheetOptions {
   up_to: AbsenceSize = 1,  // the most people who are out at once
 }
 
+data SurveyOptions {
+  up_to: AbsenceSize = 4,  // the most people who are out at once
+}
+
 Command is cli.Cli
 SheetOptions is cli.Cli { up_to as "-n --up-to N" }
+SurveyOptions is cli.Cli { up_to as "-n --up-to N" }
 
 table Outcome | exit_code: u8 {
   fine        | 0
@@ -57,6 +65,7 @@ fn run(command: Command) -> Outcome {
   match command {
     :cover(file, names) => print_cover(load(file), names)
     :sheets(file, options) => print_sheets(load(file), options.up_to)
+    :risks(file, options) => print_risks(load(file), options.up_to)
   }
 }
 
@@ -96,6 +105,12 @@ fn print_sheets(company: Company, up_to: AbsenceSize) -> Outcome {
   })
 
   :fine
+}
+
+fn print_risks(company: Company, up_to: AbsenceSize) -> Outcome {
+  found = risks.survey(company, up_to)
+  io.with_stdout(add => found.write(company, add))
+  if found.dangers.is_empty() { :fine } else { :canceled }
 }
 
 fn print(text: Str) { io.with_stdout(add => add(text)) }

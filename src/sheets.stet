@@ -59,15 +59,17 @@ fn role_row(company: Company, cast: Cast, role: Role) -> List<Text> {
 }
 
 fn shortage_lines(company: Company, shortage: Shortage) -> Text {
-  role_count = shortage.roles.count_ones().with_noun("role", "roles")
-  performer_count = shortage.available.count_ones().with_noun("performer", "performers")
   """
-    The show can't go on: {performer_count} for {role_count}.
+    The show can't go on: {headcount(shortage.available.count_ones(), shortage.roles.count_ones())}.
       Roles: {company.roles.list(shortage.roles)}
       Available: {listed(company.performers, shortage.available, "nobody")}
       Scenes at risk: {scenes_with(company, shortage.roles)}
 
     """
+}
+
+pub fn headcount(performers: Int, roles: Int) -> Text {
+  "{performers.with_noun("performer", "performers")} for {roles.with_noun("role", "roles")}"
 }
 
 fn changed_roles(company: Company, cast: Cast) -> Roles {
@@ -79,7 +81,7 @@ fn changed_roles(company: Company, cast: Cast) -> Roles {
   changed
 }
 
-fn scenes_with(company: Company, roles: Roles) -> Text {
+pub fn scenes_with(company: Company, roles: Roles) -> Text {
   listed(company.scenes, company.scenes_with(roles), "none")
 }
 
