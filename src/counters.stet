@@ -1,0 +1,24 @@
+// 64 counters that are stored sideways, so that a few operations add one to any set of them.
+import ./masks { Index, Mask }
+
+// This is enough to count the 635,376 ways to choose four of 64 people.
+const plane_count = 20
+
+// Plane k has bit k of every counter.
+pub type Counters { planes: [Mask; plane_count] }
+
+pub fn Counters.new() -> Counters { Counters { planes: [0; plane_count] } }
+
+pub inline fn Counters.increment(edit self, chosen: Mask) {
+  var carry = chosen, plane = 0
+  while carry != 0 {
+    (@planes[plane], carry) = (@planes[plane] ^ carry, @planes[plane] & carry)
+    plane += 1
+  }
+}
+
+pub fn Counters.get(self, index: Index) -> Int {
+  var count = 0
+  for plane, bits in @planes { count |= Int(masks.has(bits, index)) << plane }
+  count
+}
