@@ -111,12 +111,21 @@ pub inline fn Casting.verdict(self, company: Company) -> Verdict {
   verdict.checked(company, @absent, @proposal(company))
 }
 
-// A shortage has every role that some fullest casting would leave vacant, so it doesn't depend on
-// which of them this casting did.
 inline fn Casting.proposal(self, company: Company) -> Verdict {
-  if @vacant == 0 { return :goes_on(@cast) }
+  if @vacant == 0 { :goes_on(@cast) } else { :canceled(@shortage(company)) }
+}
+
+// The shortage has every role that some fullest casting would leave vacant, so it doesn't depend on
+// which of them this casting did.
+pub fn Casting.shortage(self, company: Company) -> Shortage {
   (roles, available) = reach(@vacant, company.knowers, ~@absent, @role_of)
-  :canceled(Shortage { roles, available })
+  Shortage { roles, available }
+}
+
+// Returns everyone whom some fullest casting would leave idle. `repairs` finds the same people, but
+// takes longer, since it also finds the cheapest way to free each one.
+pub fn Casting.spare(self, company: Company) -> Performers {
+  reach(@idle, company.learned, company.roles.all(), @cast).0
 }
 
 // Follows paths that alternate between an edge and the matching, from the unmatched `start`.

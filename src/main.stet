@@ -8,6 +8,7 @@ import ./absences { AbsenceSize }
 import ./casting
 import ./company { Company, Performers }
 import ./company_file
+import ./lessons
 import ./masks
 import ./risks
 import ./sheets
@@ -27,6 +28,8 @@ type Command =
   | sheets(file: cli.File, SheetOptions)
   // list the combinations of absences that would cancel the show
   | risks(file: cli.File, SurveyOptions)
+  // find the most useful role to teach next
+  | teach(file: cli.File, SurveyOptions)
 
 data SheetOptions {
   up_to: AbsenceSize = 1,  // the most people who are out at once
@@ -66,6 +69,7 @@ fn run(command: Command) -> Outcome {
     :cover(file, names) => print_cover(load(file), names)
     :sheets(file, options) => print_sheets(load(file), options.up_to)
     :risks(file, options) => print_risks(load(file), options.up_to)
+    :teach(file, options) => print_advice(load(file), options.up_to)
   }
 }
 
@@ -111,6 +115,11 @@ fn print_risks(company: Company, up_to: AbsenceSize) -> Outcome {
   found = risks.survey(company, up_to)
   io.with_stdout(add => found.write(company, add))
   if found.dangers.is_empty() { :fine } else { :canceled }
+}
+
+fn print_advice(company: Company, up_to: AbsenceSize) -> Outcome {
+  print(lessons.advise(company, up_to).describe(company))
+  :fine
 }
 
 fn print(text: Str) { io.with_stdout(add => add(text)) }

@@ -1,0 +1,81 @@
+// Finds the most useful role to teach next, and who should learn it.
+//
+// A lesson lets a casting fill at most one more role, so it can only save an absence that leaves
+// one vacant. It does so exactly when the role is one of those that are short, and the pupil is
+// someone whom the other roles can spare. So one pass over the absences scores every lesson.
+import unicode
+import ./absences { AbsenceSize }
+import ./company { Company, Performer, Role }
+import ./counters { Counters }
+import ./masks { capacity, members }
+
+// `saves` counts the sets of absences that would no longer cancel the show: those of one person,
+// those of two, and so on.
+pub data Lesson { role: Role, pupil: Performer, saves: List<Int> }
+
+// There's one lesson for each role that's worth teaching, with its best pupil. The best is first.
+pub data Advice { lessons: List<Lesson>, is_ever_canceled: Bool }
+
+pub fn advise(company: Company, up_to: AbsenceSize) -> Advice {
+  var scores = List.filled(up_to, [Counters.new(); capacity])  // by size, role and pupil
+  var is_ever_canceled = false
+  for size in 1..=up_to {
+    edit by_role = scores[size - 1]
+    absences.each_absence(company, size, repaired => {
+      if repaired.vacant != 0 { is_ever_canceled = true }
+      if repaired.vacant.count_ones() != 1 { return }
+      pupils = repaired.spare(company)
+      if pupils == 0 { return }
+      for role in members(repaired.shortage(company).roles) { by_role[role].increment(pupils) }
+    })
+  }
+
+  var lessons = List<Lesson>()
+  for role in members(company.roles.all()) {
+    useful = members(company.performers.all())
+      .map(pupil => Lesson { role, pupil, saves: scores.map(by_role => by_role[role].get(pupil)) })
+      .filter(lesson => lesson.saves.sum() > 0)
+    if useful.min_by(lesson => rank(company, lesson)) is some(best) { lessons.push(best) }
+  }
+
+  lessons.sort_by(lesson => rank(company, lesson))
+  Advice { lessons, is_ever_canceled }
+}
+
+// Lower is better. Small absences are the likeliest, so they count first. A tie goes to the role
+// with fewer scenes to learn, and then to the pupil who knows fewer roles.
+fn rank(company: Company, lesson: Lesson) -> (List<Int>, Int, Int) {
+  (
+    lesson.saves.map(count => -count),
+    company.appearances[lesson.role].count_ones(),
+    company.learned[lesson.pupil].count_ones(),
+  )
+}
+
+pub fn Advice.describe(self, company: Company) -> Text {
+  if not @is_ever_canceled {
+    return "No lesson is needed: the show goes on in every case.\n"
+  }
+
+  best = @lessons.first()
+    else return "No lesson would help: the show is only canceled when there are more roles than people.\n"
+
+  var heading: List<Text> = ["Role", "Pupil", "Scenes"]
+  for size in 1..=best.saves.size { heading.push("{size} out") }
+  var rows: List<List<Text>> = [heading]
+  for lesson in @lessons {
+    var row: List<Text> = [
+      company.roles.name(lesson.role),
+      company.performers.name(lesson.pupil),
+      "{company.appearances[lesson.role].count_ones()}",
+    ]
+    rows.push(row + lesson.saves.map(count => count.with_commas()))
+  }
+
+  """
+    Teach {company.roles.name(best.role)} to {company.performers.name(best.pupil)}.
+
+    The sets of absences that each lesson would save, if it were the only one:
+    {unicode.format_table(rows, [:left, :left, :right, :right, :right, :right, :right])}
+    """
+}

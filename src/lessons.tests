@@ -1,0 +1,78 @@
+import ./company_file
+import ./model { Troupe }
+
+// Teaches the role, and tries each absence that used to cancel the show again.
+fn model_lesson(
+  troupe: Troupe,
+  canceling: [List<Int>],
+  up_to: Int,
+  role: Int,
+  pupil: Int,
+) -> Lesson {
+  var taught = troupe, saves = List.filled(up_to, 0)
+  taught.learned[pupil].push(role)
+  for absent in canceling {
+    if taught.goes_on(absent) { saves[absent.size - 1] += 1 }
+  }
+
+  Lesson { role: Role(role), pupil: Performer(pupil), saves }
+}
+
+fn model_is_better(troupe: Troupe, a: Lesson, b: Lesson) -> Bool {
+  if a.saves != b.saves { return a.saves > b.saves }
+  (troupe.appearances[a.role].size, troupe.learned[a.pupil].size, a.role, a.pupil)
+    < (troupe.appearances[b.role].size, troupe.learned[b.pupil].size, b.role, b.pupil)
+}
+
+fn model_advice(troupe: Troupe, up_to: Int) -> Advice {
+  canceling = model.numbers(up_to)
+    .flat_map(at => troupe.absences(at + 1))
+    .filter(absent => not troupe.goes_on(absent))
+  var all = troupe.roles().flat_map(role => {
+    model.numbers(troupe.learned.size)
+      .map(pupil => model_lesson(troupe, canceling, up_to, role, pupil))
+  })
+
+  all.sort_with((a, b) => model_is_better(troupe, a, b))
+
+  var lessons = List<Lesson>()
+  for lesson in all {
+    is_first_for_role = lessons.all(better => better.role != lesson.role)
+    if is_first_for_role and lesson.saves.any(count => count > 0) { lessons.push(lesson) }
+  }
+
+  Advice { lessons, is_ever_canceled: not canceling.is_empty() }
+}
+
+test "the advice is what trying every lesson finds" (seed: u64, up_to: AbsenceSize) {
+  troupe = Troupe.random(seed, 1, 8)
+  company = company_file.parse(troupe.file())
+  advice = advise(company, up_to)
+  expect advice == model_advice(troupe, up_to)
+
+  // The reason that `describe` gives when no lesson helps is true.
+  if advice.lessons.is_empty() {
+    for size in 1..=up_to {
+      for absent in troupe.absences(size) {
+        expect troupe.goes_on(absent) or troupe.learned.size - size < troupe.usual.size
+      }
+    }
+  }
+}
+
+test "a tie goes to the shorter role, and to the pupil who knows less" {
+  company = company_file.parse("""
+    scene Harbor
+    scene Storm
+    role Captain: Harbor, Storm
+    role Mate: Storm
+    role Cook: Storm
+    performer Ada: *Captain
+    performer Bo: *Mate
+    performer Cy: *Cook
+    performer Di: Cook
+    performer Ed
+    """)
+  expect advise(company, 1).lessons
+    == [Lesson { role: 1, pupil: 4, saves: [1] }, Lesson { role: 0, pupil: 4, saves: [1] }]
+}
