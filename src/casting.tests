@@ -27,15 +27,24 @@ test "in a small company, any absence gets the model's fewest moves or its short
   }
 }
 
-test "in a full company, the verdict is the model's" (seed: u64) {
+test "in a full company, the verdict is the model's, and no cast moves fewer people" (seed: u64) {
   troupe = Troupe.random(seed, 64, 64)
   var rng = random.new(seed), order = model.numbers(64)
   rng.shuffle(edit order)
   absent = order[..1 + rng.below(4)]
   match cover(company_file.parse(troupe.file()), mask_of(absent)) {
-    :goes_on(_) => expect troupe.goes_on(absent)
+    :goes_on(cast) => {
+      expect troupe.goes_on(absent)
+      expect not troupe.has_better_cast(troupe.roles().map(role => Int(cast[role])), absent)
+    }
     :canceled(shortage) => expect shortage == model_shortage(troupe, absent)
   }
+}
+
+test "the model notices a needless move" {
+  troupe = Troupe { learned: [[0, 1], [0, 1], [0]], usual: [0, 1], appearances: [[], []] }
+  expect troupe.has_better_cast([1, 0], []) and troupe.has_better_cast([2, 1], [])
+  expect not troupe.has_better_cast([2, 1], [0])
 }
 
 // Bo steps up for Ada, and Cy for Bo. Once Cy is out too, it's best to send Bo back.

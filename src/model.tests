@@ -69,6 +69,36 @@ pub fn Troupe.fewest_moves(self, taken: [Int], role: Int = 0) -> Int? {
     .min()
 }
 
+// For a company that's too large to try every cast. A cast moves the fewest people unless some ring
+// of performers would move fewer by each taking the next one's place, where a place may be idle.
+pub fn Troupe.has_better_cast(self, cast: [Int], absent: [Int]) -> Bool {
+  present = numbers(@learned.size).filter(performer => not absent.has(performer))
+  var swaps = List<(Int, Int, Int)>()  // who comes, whose place they take, and the change in moves
+  for comer in present {
+    for leaver in present {
+      match cast.find(leaver) {
+        none => swaps.push((comer, leaver, 0))
+        some(role) => if @learned[comer].has(role) {
+          swaps.push((comer, leaver, Int(comer != @usual[role]) - Int(leaver != @usual[role])))
+        }
+      }
+    }
+  }
+
+  // The totals along paths stop falling, unless there's such a ring.
+  var totals = List.filled(@learned.size, 0)
+  for _ in 0..=present.size {
+    before = copy totals
+    for (comer, leaver, change) in swaps {
+      totals[leaver] = min(totals[leaver], totals[comer] + change)
+    }
+
+    if totals == before { return false }
+  }
+
+  true
+}
+
 // Counts how many of the roles can be filled at once, by the textbook's search from scratch.
 fn Troupe.most_filled(self, roles: [Int], absent: [Int]) -> Int {
   var playing = Map<Int, Int>()
