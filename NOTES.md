@@ -12,3 +12,15 @@
 4. Nobody is moved when nobody is absent, and otherwise as few roles as possible change hands.
 5. No dangerous combination of up to four people is left off the list.
 6. The lesson that I'm told to teach saves as many absences as it says, and no other lesson does better.
+
+## Other rules
+- Names match regardless of case and of how an accent was typed. They can't have a comma, a star or a control character, and only a scene's can have a colon.
+- The file's lines can come in any order, and names are printed in the order that they were declared. A comment has to be a whole line.
+- A scene or a role has to be declared on a line of its own, so that a misspelling is refused. So is a file with no roles.
+- A role can have no scenes, and a performer no roles.
+- Naming an absent person twice counts once.
+- A failure names every role that could be the one left empty, even if those are separate problems. The scenes at risk are the scenes of those roles.
+- The scenes to rehearse are those with a role that changes hands.
+- `sheets` begins with the whole usual cast, and after that lists only the roles that change hands. Each set gets the same cast as from `cover`. It exits with 0 even if some sets cancel the show.
+- `risks` groups the dangerous combinations by the roles that they leave short, beginning with the groups that the fewest absences endanger.
+- `teach` lists each role that's worth teaching, with its best pupil. A tie goes to the role with fewer scenes, then the pupil who knows fewer roles, then the earlier role and pupil in the file.
