@@ -43,7 +43,7 @@ There can be up to 64 scenes, 64 roles and 64 performers. A role lists its scene
 Each set of performers, roles or scenes is one 64-bit word. With 64 performers there are 679,120 sets of up to four absences. On the slowest companies that we tried, `risks` and `teach` took 0.2 s, and `sheets --up-to 4` took 2 s to print 1.5 GB.
 
 ## What's proved, and what's tested
-**Checked on every answer** of `cover`, `sheets` and `risks`. The search itself isn't proved, but the check is, and a wrong answer would stop the program before it was printed.
+**Checked for every set of absences** that `cover`, `sheets` or `risks` looks at. The search itself isn't proved, but the check is, and a wrong answer would stop the program before it was printed.
 - A cover sheet fills each role once with someone present who knows it, and gives nobody two roles.
 - A failure names a group of roles and everyone present who knows one of them, and there are fewer of those people than roles.
 

@@ -1,8 +1,9 @@
 test "a set's members are its bits, in order" (mask: Mask) {
-  expect members(mask).map(index => Int(index)) == range_of(mask)
+  expect members(mask).map(index => Int(index)) == set_bits(mask)
+  for index in 0..64 { expect has(mask, index) == set_bits(mask).has(index) }
 }
 
-fn range_of(mask: Mask) -> List<Int> {
+fn set_bits(mask: Mask) -> List<Int> {
   List.filled_by(64, index => index).filter(index => mask.to_radix(2, 64)[63 - index] == '1')
 }
 

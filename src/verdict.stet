@@ -46,7 +46,7 @@ fn check_cover(company: Company, absent: Performers, cast: Cast) -> Bool {
 }
 
 fn check_shortage(company: Company, absent: Performers, shortage: Shortage) -> Bool {
-  claim if result { is_shortage(company, absent, shortage) }
+  claim result == is_shortage(company, absent, shortage)
 
   var knowers: Performers = 0
   for performer in 0..capacity {
