@@ -1,5 +1,5 @@
 // Goes through every set of absences of one size.
-import ./casting { Casting }
+import ./casting { Casting, Chains }
 import ./company { Company, Performers }
 import ./masks
 
@@ -21,11 +21,10 @@ fn each_extension<E>(
   count: AbsenceSize,
   visit: fn(Casting) fails E,
 ) {
-  repairs = casting.repairs(company)
-  var later = candidates
+  var chains = Chains.new(), later = candidates
   for performer in masks.members(candidates) {
     later = masks.without(later, performer)
-    next = casting.dropping(performer, repairs)
+    next = casting.dropping(company, performer, edit chains)
     if count == 1 { visit(next) } else { each_extension(company, next, later, count - 1, visit) }
   }
 }

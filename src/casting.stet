@@ -4,6 +4,7 @@
 // and gives as few of those as possible to someone other than their usual performer. When a
 // performer drops out, a chain of people each step into the last one's role, ending with someone
 // who was idle. Taking the cheapest such chain keeps both properties.
+import hint
 import ./company { Cast, Company, Performer, Performers, Role, Roles }
 import ./masks { Index, Mask, capacity, has, members, only, without }
 import ./verdict { Shortage, Verdict }
@@ -12,15 +13,20 @@ pub type Casting {
   cast: Cast,                 // for the roles that aren't vacant
   role_of: [Role; capacity],  // for the performers who aren't absent or idle
   idle: Performers,
+  changed: Roles,  // those whose entry in `cast` isn't their usual performer
   pub readonly absent: Performers,
   pub readonly vacant: Roles,
 }
 
-// The cheapest repair for each performer who might drop out next.
-pub type Repairs {
-  spare: Performers,  // those who can drop out without leaving another role vacant
-  successor: Cast,    // who steps into the role of a spare performer
+// The cheapest chains for the roles that nobody idle knows. Most repairs need no chain, so these
+// are only searched for when one does.
+pub type Chains {
+  is_searched: Bool = false,
+  refillable: Roles = 0,            // the roles that a chain leads to
+  successor: Cast = [0; capacity],  // who steps into each of those
 }
+
+pub fn Chains.new() -> Chains { Chains {} }
 
 // Returns the cover for one set of absences, or the reason that there is none.
 pub fn cover(company: Company, absent: Performers) -> Verdict {
@@ -31,7 +37,8 @@ pub fn cover(company: Company, absent: Performers) -> Verdict {
 
   var casting = Casting.usual(company)
   for performer in members(absent) {
-    casting = casting.dropping(performer, casting.repairs(company))
+    var chains = Chains.new()
+    casting = casting.dropping(company, performer, edit chains)
   }
 
   verdict.checked(company, absent, casting.proposal(company))
@@ -44,65 +51,90 @@ pub fn Casting.usual(company: Company) -> Casting {
     idle = without(idle, company.usual_cast[role])
   }
 
-  Casting { cast: company.usual_cast, role_of, idle, absent: 0, vacant: 0 }
+  Casting { cast: company.usual_cast, role_of, idle, changed: 0, absent: 0, vacant: 0 }
 }
 
-// Finds the cheapest chains to all the performers at once, by searching outward from the idle ones.
-//
-// A chain's cost is how many more roles it takes from their usual performers. A link that sends
-// someone back to their usual role can lower that, so this is Bellman-Ford, in which a performer is
-// visited again whenever their cost drops. No cost is negative, since the casting is the cheapest.
-pub fn Casting.repairs(self, company: Company) -> Repairs {
-  var repairs = Repairs { spare: @idle, successor: @cast }
-  var cost_to_free = [u8(0); capacity]
-  var offered_within = [Roles(0); capacity + 1]  // the roles on offer at each cost or less
-  var wave = @idle
-  while wave != 0 {
-    var next_wave: Performers = 0
-    for performer in members(wave) {
-      base = cost_to_free[performer]
-      offers = [(company.usual_role[performer], base), (company.learned[performer], base + 1)]
-      for (roles, cost) in offers {
-        cheaper = roles & ~offered_within[cost]
-        if cheaper == 0 { continue }
-
-        for edit offered in offered_within[cost..] { offered |= cheaper }
-        for role in members(cheaper) {
-          holder = @cast[role]
-          repairs.successor[role] = performer
-          cost_to_free[holder] = cost - u8(holder != company.usual_cast[role])
-          next_wave |= only(holder)
-        }
-      }
-    }
-
-    repairs.spare |= next_wave
-    wave = next_wave
-  }
-
-  repairs
-}
-
-// Returns the casting after one more performer drops out. The repairs have to be this casting's.
-pub inline fn Casting.dropping(self, performer: Performer, repairs: Repairs) -> Casting {
+// Returns the casting after one more performer drops out. The chains have to be new, or left from
+// an earlier call on this casting.
+pub inline fn Casting.dropping(
+  self,
+  company: Company,
+  performer: Performer,
+  edit chains: Chains,
+) -> Casting {
   require not has(@absent, performer)
 
-  var next = Casting { ..self, absent: @absent | only(performer) }
-  if not has(repairs.spare, performer) {
-    next.vacant |= only(@role_of[performer])
-    return next
-  }
-
-  var last = performer
+  var next = Casting { ..self, absent: @absent | only(performer) }, last = performer
   while not has(@idle, last) {
     role = @role_of[last]
-    last = repairs.successor[role]
+    volunteers = company.knowers[role] & @idle
+    if volunteers != 0 {
+      last = Performer(volunteers.trailing_zeros())
+    } else {
+      if not chains.is_searched { chains = @search(company) }
+      if not has(chains.refillable, role) {
+        next.vacant |= only(role)
+        return next
+      }
+
+      last = chains.successor[role]
+    }
+
     next.cast[role] = last
     next.role_of[last] = role
+    next.changed = without(next.changed, role) | (u64(last != company.usual_cast[role]) << role)
   }
 
   next.idle = without(@idle, last)
   next
+}
+
+// Finds the cheapest chains to all the roles at once, by searching outward from the idle
+// performers.
+//
+// A chain's cost is how many more roles it takes from their usual performers. A link that sends
+// someone back to their usual role can lower that, so this is Bellman-Ford, in which a performer is
+// visited again whenever their cost drops. Since the casting is the cheapest, no role can be
+// refilled for less than 1, which is what someone idle costs. So only the other roles are searched.
+//
+// The order of the visits decides between chains that cost the same.
+simd fn Casting.search(self, company: Company) -> Chains {
+  hint.no_inline()
+
+  remote = @remote_roles(company)
+  var cost_to_refill = [u8(1); capacity], holders: Performers = 0, helpers: Performers = 0
+  for role in members(remote) {
+    cost_to_refill[role] = u8.max_value()
+    holders |= only(@cast[role])
+    helpers |= without(company.knowers[role], @cast[role])
+  }
+
+  var chains = Chains { is_searched: true }, wave = helpers & ~holders & ~@absent
+  while wave != 0 {
+    var next_wave: Performers = 0
+    for performer in members(wave) {
+      own_role = @role_of[performer]
+      cost_to_free = cost_to_refill[own_role] - u8(has(@changed, own_role))
+      for role in members(company.learned[performer] & remote) {
+        cost = cost_to_free + u8(performer != company.usual_cast[role])
+        if cost >= cost_to_refill[role] { continue }
+
+        cost_to_refill[role] = cost
+        chains.successor[role] = performer
+        chains.refillable |= only(role)
+        next_wave |= only(@cast[role])
+      }
+    }
+
+    wave = next_wave & helpers
+  }
+
+  chains
+}
+
+// Returns the filled roles that nobody idle knows.
+inline fn Casting.remote_roles(self, company: Company) -> Roles {
+  company.roles.all() & ~@vacant & ~masks.union_of(company.learned, @idle)
 }
 
 pub inline fn Casting.verdict(self, company: Company) -> Verdict {
@@ -122,8 +154,7 @@ pub fn Casting.shortage(self, company: Company) -> Shortage {
   Shortage { roles, available }
 }
 
-// Returns everyone whom some fullest casting would leave idle. `repairs` finds the same people, but
-// takes longer, since it also finds the cheapest way to free each one.
+// Returns everyone whom some fullest casting would leave idle.
 pub fn Casting.spare(self, company: Company) -> Performers {
   reach(@idle, company.learned, company.roles.all(), @cast).0
 }

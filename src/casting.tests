@@ -1,6 +1,7 @@
 import random
 import ./company_file
 import ./model { Troupe, mask_of }
+import ./plain
 
 fn moves(company: Company, cast: Cast) -> Int {
   members(company.roles.all()).filter(role => cast[role] != company.usual_cast[role]).size
@@ -38,6 +39,28 @@ test "in a full company, the verdict is the model's, and no cast moves fewer peo
       expect not troupe.has_better_cast(troupe.roles().map(role => Int(cast[role])), absent)
     }
     :canceled(shortage) => expect shortage == model_shortage(troupe, absent)
+  }
+}
+
+fn expect_plain_cast(company: Company, absent: Performers) {
+  match cover(company, absent) {
+    :goes_on(cast) => expect plain.cast(company, absent) == cast
+    :canceled(_) => expect plain.cast(company, absent) is none
+  }
+}
+
+test "in a small company, ties go the way that they do in the plain search" (seed: u64) {
+  company = company_file.parse(Troupe.random(seed, 1, 10).file())
+  for absent in 0..=company.performers.all() { expect_plain_cast(company, absent) }
+}
+
+test "so they do in a full company" (seed: u64, is_musical: Bool) {
+  troupe = if is_musical { Troupe.musical(seed) } else { Troupe.random(seed, 64, 64) }
+  company = company_file.parse(troupe.file())
+  var rng = random.new(seed), order = model.numbers(64)
+  for _ in 0..50 {
+    rng.shuffle(edit order)
+    expect_plain_cast(company, mask_of(order[..1 + rng.below(12)]))
   }
 }
 

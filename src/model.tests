@@ -8,7 +8,7 @@ pub data Troupe {
   appearances: List<List<Int>>,  // by role
 }
 
-const scene_count = 4
+const scene_count = 40
 
 pub fn numbers(count: Int) -> List<Int> { List.filled_by(count, number => number) }
 
@@ -29,11 +29,34 @@ pub fn Troupe.random(seed: u64, min_size: Int, max_size: Int) -> Troupe {
     }))
   }
 
-  for _ in 0..role_count {
-    appearances.push(numbers(scene_count).filter(_ => rng.below(2) == 0))
-  }
+  for _ in 0..role_count { appearances.push(numbers(4).filter(_ => rng.below(2) == 0)) }
 
   Troupe { learned, usual, appearances }
+}
+
+// A full-size company of 12 leads, 36 in the ensemble, 4 standbys and 12 swings, in any order.
+pub fn Troupe.musical(seed: u64) -> Troupe {
+  var rng = random.new(seed), order = numbers(64)
+  if rng.below(2) == 0 { rng.shuffle(edit order) }
+  (ensemble, standbys, swings) = (order[12..48], order[48..52], order[52..])
+
+  var learned = List.filled(64, List<Int>()), appearances = List<List<Int>>()
+  for role in 0..48 {
+    count = if role < 12 { 2 } else { 2 + rng.below(3) }
+    covers = some_of(if role < 12 { ensemble } else { swings }, count, edit rng)
+    for performer in covers + [order[role]] { learned[performer].push(role) }
+    scenes = 6 + rng.below(15)
+    appearances.push(some_of(numbers(scene_count), scenes, edit rng))
+  }
+
+  for standby in standbys { learned[standby] = some_of(numbers(12), 2, edit rng) }
+  Troupe { learned, usual: copy order[..48], appearances }
+}
+
+fn some_of(items: [Int], count: Int, edit rng: random.Rng) -> List<Int> {
+  var shuffled = copy items
+  rng.shuffle(edit shuffled)
+  shuffled[..count].sorted()
 }
 
 pub fn Troupe.file(self) -> Text {
