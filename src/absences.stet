@@ -28,3 +28,47 @@ fn each_extension<E>(
     if count == 1 { visit(next) } else { each_extension(company, next, later, count - 1, visit) }
   }
 }
+
+// Returns how many ways there are to choose `size` of `count` people.
+pub fn set_count(count: masks.Count, size: Int) -> Int {
+  var sets = 1
+  for chosen in 0..size { sets = sets * (count - chosen) / (chosen + 1) }
+  sets
+}
+
+// Finds the sets that cancel the show, in dictionary order. It visits together those that differ
+// only in their last person, with the casting for the others, who that can spare, and the choices
+// of a last person.
+pub fn each_canceling<E>(
+  company: Company,
+  size: AbsenceSize,
+  visit: fn(Casting, Performers, Performers) fails E,
+) {
+  each_canceling_extension(company, Casting.usual(company), company.performers.all(), size, visit)
+}
+
+// One mask answers for every last person, and another for nearly every last two. So most sets of
+// four are passed over with only two people dropped.
+simd fn each_canceling_extension<E>(
+  company: Company,
+  casting: Casting,
+  candidates: Performers,
+  count: AbsenceSize,
+  visit: fn(Casting, Performers, Performers) fails E,
+) {
+  if count == 1 {
+    spare = casting.spare(company)
+    lasts = if casting.vacant == 0 { candidates & ~spare } else { candidates }
+    if lasts != 0 { visit(casting, spare, lasts) }
+    return
+  }
+
+  suspects = if count == 2 { candidates & casting.exposed(company) } else { candidates }
+  var chains = Chains.new()
+  for performer in masks.members(suspects) {
+    later = suspects & masks.after(performer)
+    if later.count_ones() < count - 1 { break }
+    next = casting.dropping(company, performer, edit chains)
+    each_canceling_extension(company, next, later, count - 1, visit)
+  }
+}

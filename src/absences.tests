@@ -22,3 +22,27 @@ test "64 performers have 2,016 pairs" {
   each_absence(company, 2, repaired => { expect pairs.add(repaired.absent) })
   expect pairs.size == 2016 and pairs.keys().all(pair => pair.count_ones() == 2)
 }
+
+fn expect_plain_canceling(company: Company, size: AbsenceSize) {
+  var expected = List<Performers>(), found = List<Performers>(), sets = 0
+  each_absence(company, size, repaired => {
+    sets += 1
+    if repaired.vacant != 0 { expected.push(repaired.absent) }
+  })
+
+  each_canceling(company, size, (casting, _, lasts) => {
+    for last in masks.members(lasts) { found.push(casting.absent | masks.only(last)) }
+  })
+
+  expect found == expected and set_count(company.performers.count(), size) == sets
+}
+
+test "the canceling sets are those that repairing every set finds" (seed: u64, size: AbsenceSize) {
+  expect_plain_canceling(company_file.parse(Troupe.random(seed, 1, 16).file()), size)
+}
+
+test "so they are in a full company" {
+  set_time_limit(120s)
+  troupe = each(Troupe.musical(1), Troupe.musical(2), Troupe.random(3, 64, 64))
+  expect_plain_canceling(company_file.parse(troupe.file()), 4)
+}

@@ -4,9 +4,10 @@
 // and gives as few of those as possible to someone other than their usual performer. When a
 // performer drops out, a chain of people each step into the last one's role, ending with someone
 // who was idle. Taking the cheapest such chain keeps both properties.
+import arrays
 import hint
 import ./company { Cast, Company, Performer, Performers, Role, Roles }
-import ./masks { Index, Mask, capacity, has, members, only, without }
+import ./masks { capacity, has, members, only, without }
 import ./verdict { Shortage, Verdict }
 
 pub type Casting {
@@ -72,11 +73,7 @@ pub inline fn Casting.dropping(
       last = Performer(volunteers.trailing_zeros())
     } else {
       if not chains.is_searched { chains = @search(company) }
-      if not has(chains.refillable, role) {
-        next.vacant |= only(role)
-        return next
-      }
-
+      if not has(chains.refillable, role) { return @vacating(performer) }
       last = chains.successor[role]
     }
 
@@ -87,6 +84,11 @@ pub inline fn Casting.dropping(
 
   next.idle = without(@idle, last)
   next
+}
+
+// Returns the casting after someone who isn't spare drops out.
+pub inline fn Casting.vacating(self, performer: Performer) -> Casting {
+  Casting { ..self, absent: @absent | only(performer), vacant: @vacant | only(@role_of[performer]) }
 }
 
 // Finds the cheapest chains to all the roles at once, by searching outward from the idle
@@ -148,34 +150,81 @@ inline fn Casting.proposal(self, company: Company) -> Verdict {
 }
 
 // The shortage has every role that some fullest casting would leave vacant, so it doesn't depend on
-// which of them this casting did.
-pub fn Casting.shortage(self, company: Company) -> Shortage {
-  (roles, available) = reach(@vacant, company.knowers, ~@absent, @role_of)
+// which of them this casting did. Those are the vacant roles, the roles of everyone who knows one
+// of them, and so on. None of those people is idle, or the casting could be fuller.
+pub inline fn Casting.shortage(self, company: Company) -> Shortage {
+  var roles = @vacant, available: Performers = 0, wave = @vacant
+  while wave != 0 {
+    found = company.knowers_of(wave) & ~@absent & ~available
+    available |= found
+    wave = 0
+    for performer in members(found) { wave |= only(@role_of[performer]) }
+    roles |= wave
+  }
+
   Shortage { roles, available }
 }
 
-// Returns everyone whom some fullest casting would leave idle.
-pub fn Casting.spare(self, company: Company) -> Performers {
-  reach(@idle, company.learned, company.roles.all(), @cast).0
-}
+// Returns everyone who can drop out without leaving another role vacant.
+pub inline fn Casting.spare(self, company: Company) -> Performers {
+  var stuck = @remote_roles(company), spare = company.performers.all() & ~@absent
+  for role in members(stuck) { spare = without(spare, @cast[role]) }
 
-// Follows paths that alternate between an edge and the matching, from the unmatched `start`.
-// Returns what they reach on that side, and what they reach on the other, where they keep to
-// `allowed`. All of the latter is matched, or the matching could be larger.
-inline fn reach(
-  start: Mask,
-  edges: [Mask; capacity],
-  allowed: Mask,
-  partner: [Index; capacity],
-) -> (Mask, Mask) {
-  var near = start, far: Mask = 0, wave = start
-  while wave != 0 {
-    found = masks.union_of(edges, wave) & allowed & ~far
-    far |= found
-    wave = 0
-    for index in members(found) { wave |= only(partner[index]) }
-    near |= wave
+  var pending = stuck
+  while pending != 0 {
+    role = masks.pop(edit pending)
+    if company.knowers[role] & spare == 0 { continue }
+
+    spare |= only(@cast[role])
+    stuck = without(stuck, role)
+    pending |= company.learned[@cast[role]] & stuck
   }
 
-  (near, far)
+  spare
 }
+
+// Returns a set that has both people of every pair whose dropping out would cancel the show. It's
+// everyone, if one person alone could cancel it.
+//
+// Two people can both drop out if there are chains to them that have nobody in common. By Menger's
+// theorem there are, unless some one person is on every chain to either. So this finds each
+// performer's bottlenecks: the people who are on every chain to them, including themselves.
+pub inline fn Casting.exposed(self, company: Company) -> Performers {
+  everyone = u64.max_value()
+  if @vacant != 0 { return everyone }
+
+  // A role that two idle people know has no bottleneck but its own performer.
+  var once: Roles = 0, twice: Roles = 0
+  for performer in members(@idle) {
+    twice |= once & company.learned[performer]
+    once |= company.learned[performer]
+  }
+
+  doubtful = company.roles.all() & ~twice
+  var bottlenecks = each_alone
+  for role in members(doubtful) { bottlenecks[@cast[role]] = everyone }
+
+  var pending = doubtful
+  while pending != 0 {
+    role = masks.pop(edit pending)
+    holder = @cast[role]
+    var shared = everyone
+    for cover in members(without(company.knowers[role] & ~@absent, holder)) {
+      shared &= bottlenecks[cover]
+    }
+
+    if shared | only(holder) == bottlenecks[holder] { continue }
+    bottlenecks[holder] = shared | only(holder)
+    pending |= without(company.learned[holder] & doubtful, role)
+  }
+
+  var exposed: Performers = 0
+  for role in members(doubtful) {
+    found = bottlenecks[@cast[role]]
+    exposed |= if found == only(@cast[role]) { 0 } else { found }
+  }
+
+  exposed
+}
+
+const each_alone: [Performers; capacity] = arrays.filled_by(index => only(Performer(index)))

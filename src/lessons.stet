@@ -5,7 +5,8 @@
 // someone whom the other roles can spare. So one pass over the absences scores every lesson.
 import unicode
 import ./absences { AbsenceSize }
-import ./company { Company, Performer, Role }
+import ./casting { Casting, Chains }
+import ./company { Company, Performer, Performers, Role }
 import ./counters { Counters }
 import ./masks { capacity, members }
 
@@ -21,12 +22,9 @@ pub fn advise(company: Company, up_to: AbsenceSize) -> Advice {
   var is_ever_canceled = false
   for size in 1..=up_to {
     edit by_role = scores[size - 1]
-    absences.each_absence(company, size, repaired => {
-      if repaired.vacant != 0 { is_ever_canceled = true }
-      if repaired.vacant.count_ones() != 1 { return }
-      pupils = repaired.spare(company)
-      if pupils == 0 { return }
-      for role in members(repaired.shortage(company).roles) { by_role[role].increment(pupils) }
+    absences.each_canceling(company, size, (casting, spare, lasts) => {
+      is_ever_canceled = true
+      if spare != 0 { score(edit by_role, company, casting, spare, lasts) }
     })
   }
 
@@ -40,6 +38,29 @@ pub fn advise(company: Company, up_to: AbsenceSize) -> Advice {
 
   lessons.sort_by(lesson => rank(company, lesson))
   Advice { lessons, is_ever_canceled }
+}
+
+// Credits the lessons that would save the show when any one of `lasts` drops out of the casting.
+simd fn score(
+  edit by_role: [Counters; capacity],
+  company: Company,
+  casting: Casting,
+  spare: Performers,
+  lasts: Performers,
+) {
+  if casting.vacant == 0 {
+    for last in members(lasts) {
+      short_roles = casting.vacating(last).shortage(company).roles
+      for role in members(short_roles) { by_role[role].increment(spare) }
+    }
+  } else if casting.vacant.count_ones() == 1 {
+    short_roles = casting.shortage(company).roles
+    var chains = Chains.new()
+    for last in members(lasts & spare) {
+      pupils = casting.dropping(company, last, edit chains).spare(company)
+      for role in members(short_roles) { by_role[role].increment(pupils) }
+    }
+  }
 }
 
 // Lower is better. Small absences are the likeliest, so they count first. A tie goes to the role

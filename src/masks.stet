@@ -26,6 +26,18 @@ pub inline fn first(count: Count) -> Mask {
   if count == capacity { u64.max_value() } else { (u64(1) << count) - 1 }
 }
 
+// Returns the set of the things after `index`.
+pub inline fn after(index: Index) -> Mask { ~u64(1) <<% index }
+
+// Removes a set's lowest member, and returns it.
+pub inline fn pop(edit mask: Mask) -> Index {
+  require mask != 0
+
+  lowest = Index(mask.trailing_zeros())
+  mask &= mask - 1
+  lowest
+}
+
 // Lists a set's members, lowest first.
 pub inline fn members(mask: Mask) -> Members { Members { remaining: mask } }
 
@@ -33,10 +45,7 @@ pub type Members { remaining: Mask }
 
 pub Members is Iterator {
   inline fn next(edit self) -> Index? {
-    if @remaining == 0 { return none }
-    lowest = Index(@remaining.trailing_zeros())
-    @remaining &= @remaining - 1
-    lowest
+    if @remaining == 0 { none } else { pop(edit @remaining) }
   }
 }
 

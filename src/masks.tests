@@ -10,6 +10,7 @@ fn set_bits(mask: Mask) -> List<Int> {
 test "both ends of the word are usable" {
   expect first(0) == 0 and first(3) == 0b111 and first(64).count_ones() == 64
   expect members(only(0) | only(63)).list() == [0, 63]
+  expect after(0) == first(64) - 1 and after(62) == only(63) and after(63) == 0
   expect has(first(64), 63) and not has(first(64), 64) and not has(first(64), -1)
 }
 

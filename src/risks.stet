@@ -2,7 +2,9 @@
 // one of those people came in. Every other set that cancels the show contains one of them.
 import unicode
 import ./absences { AbsenceSize }
+import ./casting { Casting }
 import ./company { Company, Performers, Roles }
+import ./masks
 import ./sheets
 import ./verdict { Shortage }
 
@@ -16,14 +18,11 @@ pub data Tally { sets: Int = 0, canceling: Int = 0, dangerous: Int = 0 }
 pub fn survey(company: Company, up_to: AbsenceSize) -> Risks {
   var risks = Risks { tallies: [], dangers: Map() }
   for size in 1..=up_to {
-    var tally = Tally {}
-    absences.each_absence(company, size, repaired => {
-      tally.sets += 1
-      :canceled(shortage) = repaired.verdict(company) else return
-      tally.canceling += 1
-      if is_dangerous(company, repaired.absent, shortage) {
-        tally.dangerous += 1
-        risks.dangers.get_or_insert(shortage.roles, []).push(repaired.absent)
+    var tally = Tally { sets: absences.set_count(company.performers.count(), size) }
+    absences.each_canceling(company, size, (casting, _, lasts) => {
+      tally.canceling += lasts.count_ones()
+      if casting.vacant == 0 {
+        tally.dangerous += risks.add_dangers(company, casting, lasts)
       }
     })
 
@@ -31,6 +30,22 @@ pub fn survey(company: Company, up_to: AbsenceSize) -> Risks {
   }
 
   risks
+}
+
+// Each of `lasts` would cancel the show by dropping out of the casting. Returns how many of those
+// sets are dangerous.
+simd fn Risks.add_dangers(edit self, company: Company, casting: Casting, lasts: Performers) -> Int {
+  var count = 0
+  for last in masks.members(lasts) {
+    repaired = casting.vacating(last)
+    if repaired.verdict(company) is :canceled(shortage)
+        and is_dangerous(company, repaired.absent, shortage) {
+      @dangers.get_or_insert(shortage.roles, []).push(repaired.absent)
+      count += 1
+    }
+  }
+
+  count
 }
 
 // One person's return saves the show exactly when the roles are one short, and that person knows
