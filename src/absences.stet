@@ -9,23 +9,32 @@ pub type AbsenceSize = Int where 1 <= it <= max_size
 
 // Visits the sets in dictionary order, each with the casting that `casting.cover` finds for it.
 pub fn each_absence<E>(company: Company, size: AbsenceSize, visit: fn(Casting) fails E) {
+  each_group(company, size, (casting, lasts) => {
+    var chains = Chains.new()
+    for last in masks.members(lasts) { visit(casting.dropping(company, last, edit chains)) }
+  })
+}
+
+// Visits together the sets that differ only in their last person, with the casting for the others
+// and the choices of a last person.
+pub fn each_group<E>(company: Company, size: AbsenceSize, visit: fn(Casting, Performers) fails E) {
   each_extension(company, Casting.usual(company), company.performers.all(), size, visit)
 }
 
-// Drops each choice of `count` more candidates. One search serves every choice of the next of them,
-// so a set at the last level costs only the walk along its chain.
-fn each_extension<E>(
+simd fn each_extension<E>(
   company: Company,
   casting: Casting,
   candidates: Performers,
   count: AbsenceSize,
-  visit: fn(Casting) fails E,
+  visit: fn(Casting, Performers) fails E,
 ) {
-  var chains = Chains.new(), later = candidates
+  if count == 1 { return visit(casting, candidates) }
+  var chains = Chains.new()
   for performer in masks.members(candidates) {
-    later = masks.without(later, performer)
+    later = candidates & masks.after(performer)
+    if later.count_ones() < count - 1 { break }
     next = casting.dropping(company, performer, edit chains)
-    if count == 1 { visit(next) } else { each_extension(company, next, later, count - 1, visit) }
+    each_extension(company, next, later, count - 1, visit)
   }
 }
 

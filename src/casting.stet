@@ -11,10 +11,10 @@ import ./masks { capacity, has, members, only, without }
 import ./verdict { Shortage, Verdict }
 
 pub type Casting {
-  cast: Cast,                 // for the roles that aren't vacant
+  pub readonly cast: Cast,    // for the roles that aren't vacant
   role_of: [Role; capacity],  // for the performers who aren't absent or idle
-  idle: Performers,
-  changed: Roles,  // those whose entry in `cast` isn't their usual performer
+  pub readonly idle: Performers,
+  pub readonly changed: Roles,  // those whose entry in `cast` isn't their usual performer
   pub readonly absent: Performers,
   pub readonly vacant: Roles,
 }
@@ -84,6 +84,15 @@ pub inline fn Casting.dropping(
 
   next.idle = without(@idle, last)
   next
+}
+
+// If the show goes on without this busy performer, and someone idle takes their role, returns the
+// role and who takes it. That's what `dropping` would do, but this doesn't build a casting.
+pub inline fn Casting.stand_in(self, company: Company, performer: Performer) -> (Role, Performer)? {
+  role = @role_of[performer]
+  volunteers = company.knowers[role] & @idle
+  if volunteers == 0 or @vacant != 0 { return none }
+  (role, Performer(volunteers.trailing_zeros()))
 }
 
 // Returns the casting after someone who isn't spare drops out.

@@ -5,6 +5,7 @@ import cli
 import io
 import system
 import ./absences { AbsenceSize }
+import ./booklet
 import ./casting
 import ./company { Company, Performers }
 import ./company_file
@@ -93,21 +94,9 @@ fn print_cover(company: Company, absent_names: [Text]) -> Outcome {
   if verdict is :goes_on(_) { :fine } else { :canceled }
 }
 
-// There can be gigabytes of sheets, so each is printed as it's found.
+// There can be gigabytes of sheets, so they're printed as they're found.
 fn print_sheets(company: Company, up_to: AbsenceSize) -> Outcome {
-  io.with_stdout(add => {
-    var text = sheets.full_sheet(company, 0, casting.cover(company, 0))
-    add(text)
-    for size in 1..=up_to {
-      absences.each_absence(company, size, repaired => {
-        text.clear()
-        text.add("\n")
-        sheets.add_short_sheet(edit text, company, repaired.absent, repaired.verdict(company))
-        add(text)
-      })
-    }
-  })
-
+  io.with_stdout(add => booklet.write(company, up_to, add))
   :fine
 }
 
