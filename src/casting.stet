@@ -200,16 +200,10 @@ pub inline fn Casting.spare(self, company: Company) -> Performers {
 // performer's bottlenecks: the people who are on every chain to them, including themselves.
 pub inline fn Casting.exposed(self, company: Company) -> Performers {
   everyone = u64.max_value()
-  if @vacant != 0 { return everyone }
+  if @vacant != 0 or @idle.count_ones() < 2 { return everyone }
+  doubtful = @doubtful_roles(company)
+  if doubtful == 0 { return 0 }
 
-  // A role that two idle people know has no bottleneck but its own performer.
-  var once: Roles = 0, twice: Roles = 0
-  for performer in members(@idle) {
-    twice |= once & company.learned[performer]
-    once |= company.learned[performer]
-  }
-
-  doubtful = company.roles.all() & ~twice
   var bottlenecks = each_alone
   for role in members(doubtful) { bottlenecks[@cast[role]] = everyone }
 
@@ -220,6 +214,7 @@ pub inline fn Casting.exposed(self, company: Company) -> Performers {
     var shared = everyone
     for cover in members(without(company.knowers[role] & ~@absent, holder)) {
       shared &= bottlenecks[cover]
+      if shared == 0 { break }
     }
 
     if shared | only(holder) == bottlenecks[holder] { continue }
@@ -234,6 +229,25 @@ pub inline fn Casting.exposed(self, company: Company) -> Performers {
   }
 
   exposed
+}
+
+// Quickly rules out most of the roles whose performers have no bottleneck but themselves: those
+// that two idle people know, and then those that two of the people already ruled out know.
+inline fn Casting.doubtful_roles(self, company: Company) -> Roles {
+  var once: Roles = 0, twice: Roles = 0
+  for performer in members(@idle) {
+    twice |= once & company.learned[performer]
+    once |= company.learned[performer]
+  }
+
+  suspects = company.roles.all() & ~twice
+  var safe = ~@absent, doubtful: Roles = 0
+  for role in members(suspects) { safe = without(safe, @cast[role]) }
+  for role in members(suspects) {
+    doubtful |= u64((company.knowers[role] & safe).count_ones() < 2) << role
+  }
+
+  doubtful
 }
 
 const each_alone: [Performers; capacity] = arrays.filled_by(index => only(Performer(index)))

@@ -1,5 +1,5 @@
 // 64 counters that are stored sideways, so that a few operations add one to any set of them.
-import ./masks { Index, Mask }
+import ./masks { Mask }
 
 // This is enough to count the 635,376 ways to choose four of 64 people.
 const plane_count = 20
@@ -17,8 +17,14 @@ pub inline fn Counters.increment(edit self, chosen: Mask) {
   }
 }
 
-pub fn Counters.get(self, index: Index) -> Int {
-  var count = 0
-  for plane, bits in @planes { count |= Int(masks.has(bits, index)) << plane }
-  count
+// Returns the highest count among some of the counters, and which of them have it.
+pub fn Counters.highest(self, among: Mask) -> (Int, Mask) {
+  var count = 0, leaders = among
+  for plane, bits in reverse @planes {
+    if leaders & bits == 0 { continue }
+    leaders &= bits
+    count |= 1 << plane
+  }
+
+  (count, leaders)
 }

@@ -18,22 +18,30 @@ pub data Lesson { role: Role, pupil: Performer, saves: List<Int> }
 pub data Advice { lessons: List<Lesson>, is_ever_canceled: Bool }
 
 pub fn advise(company: Company, up_to: AbsenceSize) -> Advice {
-  var scores = List.filled(up_to, [Counters.new(); capacity])  // by size, role and pupil
+  // Each size of absence narrows down a role's best pupils, so those that are left tie on `saves`.
+  var best_pupils = [company.performers.all(); capacity], saves = List.filled(capacity, List<Int>())
   var is_ever_canceled = false
   for size in 1..=up_to {
-    edit by_role = scores[size - 1]
+    var by_role = [Counters.new(); capacity]
     absences.each_canceling(company, size, (casting, spare, lasts) => {
       is_ever_canceled = true
       if spare != 0 { score(edit by_role, company, casting, spare, lasts) }
     })
+
+    for role in members(company.roles.all()) {
+      (most, pupils) = by_role[role].highest(best_pupils[role])
+      saves[role].push(most)
+      best_pupils[role] = pupils
+    }
   }
 
   var lessons = List<Lesson>()
   for role in members(company.roles.all()) {
-    useful = members(company.performers.all())
-      .map(pupil => Lesson { role, pupil, saves: scores.map(by_role => by_role[role].get(pupil)) })
-      .filter(lesson => lesson.saves.sum() > 0)
-    if useful.min_by(lesson => rank(company, lesson)) is some(best) { lessons.push(best) }
+    pupils = members(best_pupils[role]).list()
+    if saves[role].sum() > 0
+        and pupils.min_by(pupil => company.learned[pupil].count_ones()) is some(pupil) {
+      lessons.push(Lesson { role, pupil, saves: saves[role] })
+    }
   }
 
   lessons.sort_by(lesson => rank(company, lesson))
