@@ -96,11 +96,12 @@ fn read_appearances(edit company: Company, entry: Entry) {
 }
 
 fn read_learned_roles(edit company: Company, edit cast_roles: Roles, entry: Entry) {
-  if entry.items().count(item => item.starts_with("*")) > 1 {
+  items = entry.items()
+  if items.count(item => item.starts_with("*")) > 1 {
     fail mistake(entry.line_number, "a performer can have only one usual role")
   }
 
-  for item in entry.items() {
+  for item in items {
     role = look_up(company.roles, :role, unicode.trim(item.trim_prefix("*")), entry.line_number)
     company.teach(entry.index, role)
     if not item.starts_with("*") { continue }
@@ -116,7 +117,7 @@ fn read_learned_roles(edit company: Company, edit cast_roles: Roles, entry: Entr
 }
 
 fn Entry.items(self) -> List<Str> {
-  @list.split(',').map(item => unicode.trim(item)).filter(item => not item.is_empty())
+  @list.split(',').map(item => unicode.trim(item)).into_filtered(item => not item.is_empty())
 }
 
 fn look_up(names: Names, kind: Kind, name: Str, line_number: Int) -> Index {

@@ -3,22 +3,27 @@ import unicode
 import ./masks { Count, Index, Mask }
 
 // Names that differ only in case, or in how an accent was typed, are the same name.
-pub type Names { spellings: List<Text>, by_key: Map<Text, Index> }
+pub type Names { spellings: List<Text>, by_spelling: Map<Text, Index>, by_key: Map<Text, Index> }
   where spellings.size <= masks.capacity
 
 pub type NameError = taken | full
 
-pub fn Names.new() -> Names { Names { spellings: [], by_key: Map() } }
+pub fn Names.new() -> Names { Names { spellings: [], by_spelling: Map(), by_key: Map() } }
 
 pub fn Names.add(edit self, name: Str) -> Index {
-  if @find(name) is not none { fail NameError.taken }
+  key = unicode.name_key(name)
+  if @by_key.has(key) { fail NameError.taken }
   index = Index.of(@spellings.size) else fail NameError.full
   @spellings.push(name)
-  @by_key[unicode.name_key(name)] = index
+  @by_spelling[name] = index
+  @by_key[key] = index
   index
 }
 
-pub fn Names.find(self, name: Str) -> Index? { @by_key.get(unicode.name_key(name)) }
+// A name is nearly always typed as it was declared, which saves working out its key.
+pub fn Names.find(self, name: Str) -> Index? {
+  @by_spelling.get(name) else @by_key.get(unicode.name_key(name))
+}
 
 pub fn Names.count(self) -> Count { @spellings.size }
 
