@@ -11,18 +11,17 @@ pub type AbsenceSize = Int where 1 <= it <= max_size
 pub fn each_absence<E>(company: Company, size: AbsenceSize, visit: fn(Casting) fails E) {
   each_group(company, size, (casting, lasts) => {
     var chains = Chains.new()
-    for last in masks.members(lasts) { visit(casting.dropping(company, last, edit chains)) }
+    for last in masks.members(lasts) { visit(casting.dropping(last, edit chains)) }
   })
 }
 
 // Visits together the sets that differ only in their last person, with the casting for the others
 // and the choices of a last person.
 pub fn each_group<E>(company: Company, size: AbsenceSize, visit: fn(Casting, Performers) fails E) {
-  each_extension(company, Casting.usual(company), company.performers.all(), size, visit)
+  each_extension(Casting.usual(company), company.performers.all(), size, visit)
 }
 
 simd fn each_extension<E>(
-  company: Company,
   casting: Casting,
   candidates: Performers,
   count: AbsenceSize,
@@ -33,8 +32,8 @@ simd fn each_extension<E>(
   for performer in masks.members(candidates) {
     later = candidates & masks.after(performer)
     if later.count_ones() < count - 1 { break }
-    next = casting.dropping(company, performer, edit chains)
-    each_extension(company, next, later, count - 1, visit)
+    next = casting.dropping(performer, edit chains)
+    each_extension(next, later, count - 1, visit)
   }
 }
 
@@ -53,31 +52,30 @@ pub fn each_canceling<E>(
   size: AbsenceSize,
   visit: fn(Casting, Performers, Performers) fails E,
 ) {
-  each_canceling_extension(company, Casting.usual(company), company.performers.all(), size, visit)
+  each_canceling_extension(Casting.usual(company), company.performers.all(), size, visit)
 }
 
 // One mask answers for every last person, and another for nearly every last two. So most sets of
 // four are passed over with only two people dropped.
 simd fn each_canceling_extension<E>(
-  company: Company,
   casting: Casting,
   candidates: Performers,
   count: AbsenceSize,
   visit: fn(Casting, Performers, Performers) fails E,
 ) {
   if count == 1 {
-    spare = casting.spare(company)
+    spare = casting.spare()
     lasts = if casting.vacant == 0 { candidates & ~spare } else { candidates }
     if lasts != 0 { visit(casting, spare, lasts) }
     return
   }
 
-  suspects = if count == 2 { candidates & casting.exposed(company) } else { candidates }
+  suspects = if count == 2 { candidates & casting.exposed() } else { candidates }
   var chains = Chains.new()
   for performer in masks.members(suspects) {
     later = suspects & masks.after(performer)
     if later.count_ones() < count - 1 { break }
-    next = casting.dropping(company, performer, edit chains)
-    each_canceling_extension(company, next, later, count - 1, visit)
+    next = casting.dropping(performer, edit chains)
+    each_canceling_extension(next, later, count - 1, visit)
   }
 }

@@ -10,7 +10,7 @@ test "every set is visited once, in order, with the verdict that it gets alone" 
   var visited = List<Performers>()
   each_absence(company, size, repaired => {
     visited.push(repaired.absent)
-    expect repaired.verdict(company) == casting.cover(company, repaired.absent)
+    expect repaired.verdict() == casting.cover(company, repaired.absent)
   })
 
   expect visited == troupe.absences(size).map(absent => mask_of(absent))

@@ -53,7 +53,7 @@ pub fn write<E>(
   page[..at].copy_from(opening.bytes)
   for size in 1..=up_to {
     absences.each_group(company, size, (others, lasts) => {
-      at = put_group(edit page, at, edit draft, book, company, others, lasts)
+      at = put_group(edit page, at, edit draft, book, others, lasts)
       if at < block_size { return }
 
       blocks_end = at - at % block_size
@@ -74,7 +74,7 @@ fn write_plainly<E>(company: Company, up_to: AbsenceSize, add: fn([u8]) fails E)
     absences.each_absence(company, size, repaired => {
       text.clear()
       text.add("\n")
-      sheets.add_short_sheet(edit text, company, repaired.absent, repaired.verdict(company))
+      sheets.add_short_sheet(edit text, repaired.company, repaired.absent, repaired.verdict())
       add(text)
     })
   }
@@ -91,13 +91,12 @@ simd fn put_group(
   start: Size,
   edit draft: Draft,
   book: Phrasebook,
-  company: Company,
   casting: Casting,
   lasts: Performers,
 ) -> Size {
   hint.no_inline()
 
-  draft.rewrite(book, company, casting)
+  draft.rewrite(book, casting)
   var end = start, chains = Chains.new()
   for last in members(lasts) {
     edit sheet = page[end..][..window_size]
@@ -105,11 +104,11 @@ simd fn put_group(
     at = book.phrases.put_short(edit sheet, at, book.last_performers[last])
     if has(casting.idle, last) {
       at = put_part(edit sheet, at, draft.text, draft.heading_end, draft.end)
-    } else if casting.stand_in(company, last) is some((role, stand_in)) {
+    } else if casting.stand_in(last) is some((role, stand_in)) {
       at = put_amended(edit sheet, at, draft, book, casting, role, stand_in)
     } else {
-      repaired = casting.dropping(company, last, edit chains)
-      at = put_verdict(edit sheet, at, edit draft.scratch, book, company, repaired)
+      repaired = casting.dropping(last, edit chains)
+      at = put_verdict(edit sheet, at, edit draft.scratch, book, repaired)
     }
 
     end += at
@@ -118,14 +117,14 @@ simd fn put_group(
   end
 }
 
-inline fn Draft.rewrite(edit self, book: Phrasebook, company: Company, casting: Casting) {
+inline fn Draft.rewrite(edit self, book: Phrasebook, casting: Casting) {
   var at = book.phrases.put_short(edit @text[..], 0, book.absent_label)
   for performer in members(casting.absent) {
     at = book.phrases.put_short(edit @text[..], at, book.listed_performers[performer])
   }
 
   @heading_end = Offset(at)
-  @end = Offset(put_verdict(edit @text[..], at, edit @outline, book, company, casting))
+  @end = Offset(put_verdict(edit @text[..], at, edit @outline, book, casting))
 }
 
 // Writes the draft's verdict, with one line of changes added or replaced.
@@ -160,14 +159,11 @@ simd fn put_verdict(
   start: Size,
   edit outline: Outline,
   book: Phrasebook,
-  company: Company,
   casting: Casting,
 ) -> Size {
   hint.no_inline()
 
-  if casting.vacant != 0 {
-    return put_shortage(edit sheet, start, book, company, casting)
-  }
+  if casting.vacant != 0 { return put_shortage(edit sheet, start, book, casting) }
 
   var at = book.phrases.put(edit sheet, start, book.goes_on[casting.changed.count_ones()])
   var scenes = book.no_scenes, lines = 0
@@ -185,16 +181,10 @@ simd fn put_verdict(
   put_scenes(edit sheet, at, book, scenes)
 }
 
-simd fn put_shortage(
-  edit sheet: [u8],
-  start: Size,
-  book: Phrasebook,
-  company: Company,
-  casting: Casting,
-) -> Size {
+simd fn put_shortage(edit sheet: [u8], start: Size, book: Phrasebook, casting: Casting) -> Size {
   hint.no_inline()
 
-  :canceled(shortage) = casting.verdict(company) else panic("a vacant role cancels the show")
+  :canceled(shortage) = casting.verdict() else panic("a vacant role cancels the show")
   var at = book.phrases.put(edit sheet, start, book.cant_go_on[shortage.available.count_ones()])
   at = book.phrases.put(edit sheet, at, book.role_counts[shortage.roles.count_ones()])
   var scenes = book.no_scenes

@@ -11,6 +11,7 @@ import ./masks { capacity, has, members, only, without }
 import ./verdict { Shortage, Verdict }
 
 pub type Casting {
+  pub readonly company: read Company,
   pub readonly cast: Cast,    // for the roles that aren't vacant
   role_of: [Role; capacity],  // for the performers who aren't absent or idle
   pub readonly idle: Performers,
@@ -39,10 +40,10 @@ pub fn cover(company: Company, absent: Performers) -> Verdict {
   var casting = Casting.usual(company)
   for performer in members(absent) {
     var chains = Chains.new()
-    casting = casting.dropping(company, performer, edit chains)
+    casting.drop_out(performer, edit chains)
   }
 
-  verdict.checked(company, absent, casting.proposal(company))
+  verdict.checked(company, absent, casting.proposal())
 }
 
 pub fn Casting.usual(company: Company) -> Casting {
@@ -52,45 +53,63 @@ pub fn Casting.usual(company: Company) -> Casting {
     idle = without(idle, company.usual_cast[role])
   }
 
-  Casting { cast: company.usual_cast, role_of, idle, changed: 0, absent: 0, vacant: 0 }
+  Casting { company, cast: company.usual_cast, role_of, idle, changed: 0, absent: 0, vacant: 0 }
 }
 
 // Returns the casting after one more performer drops out. The chains have to be new, or left from
 // an earlier call on this casting.
-pub inline fn Casting.dropping(
-  self,
-  company: Company,
-  performer: Performer,
-  edit chains: Chains,
-) -> Casting {
+pub inline fn Casting.dropping(self, performer: Performer, edit chains: Chains) -> Casting {
+  var next = self
+  next.drop_out(performer, edit chains)
+  next
+}
+
+inline fn Casting.drop_out(edit self, performer: Performer, edit chains: Chains) {
   require not has(@absent, performer)
 
-  var next = Casting { ..self, absent: @absent | only(performer) }, last = performer
-  while not has(@idle, last) {
-    role = @role_of[last]
-    volunteers = company.knowers[role] & @idle
-    if volunteers != 0 {
-      last = Performer(volunteers.trailing_zeros())
-    } else {
-      if not chains.is_searched { chains = @search(company) }
-      if not has(chains.refillable, role) { return @vacating(performer) }
-      last = chains.successor[role]
-    }
-
-    next.cast[role] = last
-    next.role_of[last] = role
-    next.changed = without(next.changed, role) | (u64(last != company.usual_cast[role]) << role)
+  if has(@idle, performer) {
+    @absent |= only(performer)
+    @idle = without(@idle, performer)
+    return
   }
 
-  next.idle = without(@idle, last)
-  next
+  var role = @role_of[performer]
+  if @company.knowers[role] & @idle == 0 {
+    if not chains.is_searched { chains = @search() }
+    if not has(chains.refillable, role) {
+      @vacant |= only(role)
+      @absent |= only(performer)
+      return
+    }
+  }
+
+  @absent |= only(performer)
+  loop {
+    volunteers = @company.knowers[role] & @idle
+    successor = if volunteers != 0 {
+      Performer(volunteers.trailing_zeros())
+    } else {
+      chains.successor[role]
+    }
+
+    role_left = @role_of[successor]
+    @cast[role] = successor
+    @role_of[successor] = role
+    @changed = without(@changed, role) | (u64(successor != @company.usual_cast[role]) << role)
+    if has(@idle, successor) {
+      @idle = without(@idle, successor)
+      return
+    }
+
+    role = role_left
+  }
 }
 
 // If the show goes on without this busy performer, and someone idle takes their role, returns the
 // role and who takes it. That's what `dropping` would do, but this doesn't build a casting.
-pub inline fn Casting.stand_in(self, company: Company, performer: Performer) -> (Role, Performer)? {
+pub inline fn Casting.stand_in(self, performer: Performer) -> (Role, Performer)? {
   role = @role_of[performer]
-  volunteers = company.knowers[role] & @idle
+  volunteers = @company.knowers[role] & @idle
   if volunteers == 0 or @vacant != 0 { return none }
   (role, Performer(volunteers.trailing_zeros()))
 }
@@ -109,15 +128,15 @@ pub inline fn Casting.vacating(self, performer: Performer) -> Casting {
 // refilled for less than 1, which is what someone idle costs. So only the other roles are searched.
 //
 // The order of the visits decides between chains that cost the same.
-simd fn Casting.search(self, company: Company) -> Chains {
+simd fn Casting.search(self) -> Chains {
   hint.no_inline()
 
-  remote = @remote_roles(company)
+  remote = @remote_roles()
   var cost_to_refill = [u8(1); capacity], holders: Performers = 0, helpers: Performers = 0
   for role in members(remote) {
     cost_to_refill[role] = u8.max_value()
     holders |= only(@cast[role])
-    helpers |= without(company.knowers[role], @cast[role])
+    helpers |= without(@company.knowers[role], @cast[role])
   }
 
   var chains = Chains { is_searched: true }, wave = helpers & ~holders & ~@absent
@@ -126,8 +145,8 @@ simd fn Casting.search(self, company: Company) -> Chains {
     for performer in members(wave) {
       own_role = @role_of[performer]
       cost_to_free = cost_to_refill[own_role] - u8(has(@changed, own_role))
-      for role in members(company.learned[performer] & remote) {
-        cost = cost_to_free + u8(performer != company.usual_cast[role])
+      for role in members(@company.learned[performer] & remote) {
+        cost = cost_to_free + u8(performer != @company.usual_cast[role])
         if cost >= cost_to_refill[role] { continue }
 
         cost_to_refill[role] = cost
@@ -144,27 +163,27 @@ simd fn Casting.search(self, company: Company) -> Chains {
 }
 
 // Returns the filled roles that nobody idle knows.
-inline fn Casting.remote_roles(self, company: Company) -> Roles {
-  company.roles.all() & ~@vacant & ~masks.union_of(company.learned, @idle)
+inline fn Casting.remote_roles(self) -> Roles {
+  @company.roles.all() & ~@vacant & ~masks.union_of(@company.learned, @idle)
 }
 
-pub inline fn Casting.verdict(self, company: Company) -> Verdict {
-  claim verdict.is_right(company, @absent, result)
+pub inline fn Casting.verdict(self) -> Verdict {
+  claim verdict.is_right(@company, @absent, result)
 
-  verdict.checked(company, @absent, @proposal(company))
+  verdict.checked(@company, @absent, @proposal())
 }
 
-inline fn Casting.proposal(self, company: Company) -> Verdict {
-  if @vacant == 0 { :goes_on(@cast) } else { :canceled(@shortage(company)) }
+inline fn Casting.proposal(self) -> Verdict {
+  if @vacant == 0 { :goes_on(@cast) } else { :canceled(@shortage()) }
 }
 
 // The shortage has every role that some fullest casting would leave vacant, so it doesn't depend on
 // which of them this casting did. Those are the vacant roles, the roles of everyone who knows one
 // of them, and so on. None of those people is idle, or the casting could be fuller.
-pub inline fn Casting.shortage(self, company: Company) -> Shortage {
+pub inline fn Casting.shortage(self) -> Shortage {
   var roles = @vacant, available: Performers = 0, wave = @vacant
   while wave != 0 {
-    found = company.knowers_of(wave) & ~@absent & ~available
+    found = @company.knowers_of(wave) & ~@absent & ~available
     available |= found
     wave = 0
     for performer in members(found) { wave |= only(@role_of[performer]) }
@@ -175,18 +194,18 @@ pub inline fn Casting.shortage(self, company: Company) -> Shortage {
 }
 
 // Returns everyone who can drop out without leaving another role vacant.
-pub inline fn Casting.spare(self, company: Company) -> Performers {
-  var stuck = @remote_roles(company), spare = company.performers.all() & ~@absent
+pub inline fn Casting.spare(self) -> Performers {
+  var stuck = @remote_roles(), spare = @company.performers.all() & ~@absent
   for role in members(stuck) { spare = without(spare, @cast[role]) }
 
   var pending = stuck
   while pending != 0 {
     role = masks.pop(edit pending)
-    if company.knowers[role] & spare == 0 { continue }
+    if @company.knowers[role] & spare == 0 { continue }
 
     spare |= only(@cast[role])
     stuck = without(stuck, role)
-    pending |= company.learned[@cast[role]] & stuck
+    pending |= @company.learned[@cast[role]] & stuck
   }
 
   spare
@@ -198,10 +217,10 @@ pub inline fn Casting.spare(self, company: Company) -> Performers {
 // Two people can both drop out if there are chains to them that have nobody in common. By Menger's
 // theorem there are, unless some one person is on every chain to either. So this finds each
 // performer's bottlenecks: the people who are on every chain to them, including themselves.
-pub inline fn Casting.exposed(self, company: Company) -> Performers {
+pub inline fn Casting.exposed(self) -> Performers {
   everyone = u64.max_value()
   if @vacant != 0 or @idle.count_ones() < 2 { return everyone }
-  doubtful = @doubtful_roles(company)
+  doubtful = @doubtful_roles()
   if doubtful == 0 { return 0 }
 
   var bottlenecks = each_alone
@@ -212,14 +231,14 @@ pub inline fn Casting.exposed(self, company: Company) -> Performers {
     role = masks.pop(edit pending)
     holder = @cast[role]
     var shared = everyone
-    for cover in members(without(company.knowers[role] & ~@absent, holder)) {
+    for cover in members(without(@company.knowers[role] & ~@absent, holder)) {
       shared &= bottlenecks[cover]
       if shared == 0 { break }
     }
 
     if shared | only(holder) == bottlenecks[holder] { continue }
     bottlenecks[holder] = shared | only(holder)
-    pending |= without(company.learned[holder] & doubtful, role)
+    pending |= without(@company.learned[holder] & doubtful, role)
   }
 
   var exposed: Performers = 0
@@ -233,18 +252,18 @@ pub inline fn Casting.exposed(self, company: Company) -> Performers {
 
 // Quickly rules out most of the roles whose performers have no bottleneck but themselves: those
 // that two idle people know, and then those that two of the people already ruled out know.
-inline fn Casting.doubtful_roles(self, company: Company) -> Roles {
+inline fn Casting.doubtful_roles(self) -> Roles {
   var once: Roles = 0, twice: Roles = 0
   for performer in members(@idle) {
-    twice |= once & company.learned[performer]
-    once |= company.learned[performer]
+    twice |= once & @company.learned[performer]
+    once |= @company.learned[performer]
   }
 
-  suspects = company.roles.all() & ~twice
+  suspects = @company.roles.all() & ~twice
   var safe = ~@absent, doubtful: Roles = 0
   for role in members(suspects) { safe = without(safe, @cast[role]) }
   for role in members(suspects) {
-    doubtful |= u64((company.knowers[role] & safe).count_ones() < 2) << role
+    doubtful |= u64((@company.knowers[role] & safe).count_ones() < 2) << role
   }
 
   doubtful

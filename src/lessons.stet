@@ -25,7 +25,7 @@ pub fn advise(company: Company, up_to: AbsenceSize) -> Advice {
     var by_role = [Counters.new(); capacity]
     absences.each_canceling(company, size, (casting, spare, lasts) => {
       is_ever_canceled = true
-      if spare != 0 { score(edit by_role, company, casting, spare, lasts) }
+      if spare != 0 { score(edit by_role, casting, spare, lasts) }
     })
 
     for role in members(company.roles.all()) {
@@ -51,21 +51,20 @@ pub fn advise(company: Company, up_to: AbsenceSize) -> Advice {
 // Credits the lessons that would save the show when any one of `lasts` drops out of the casting.
 simd fn score(
   edit by_role: [Counters; capacity],
-  company: Company,
   casting: Casting,
   spare: Performers,
   lasts: Performers,
 ) {
   if casting.vacant == 0 {
     for last in members(lasts) {
-      short_roles = casting.vacating(last).shortage(company).roles
+      short_roles = casting.vacating(last).shortage().roles
       for role in members(short_roles) { by_role[role].increment(spare) }
     }
   } else if casting.vacant.count_ones() == 1 {
-    short_roles = casting.shortage(company).roles
+    short_roles = casting.shortage().roles
     var chains = Chains.new()
     for last in members(lasts & spare) {
-      pupils = casting.dropping(company, last, edit chains).spare(company)
+      pupils = casting.dropping(last, edit chains).spare()
       for role in members(short_roles) { by_role[role].increment(pupils) }
     }
   }

@@ -21,9 +21,7 @@ pub fn survey(company: Company, up_to: AbsenceSize) -> Risks {
     var tally = Tally { sets: absences.set_count(company.performers.count(), size) }
     absences.each_canceling(company, size, (casting, _, lasts) => {
       tally.canceling += lasts.count_ones()
-      if casting.vacant == 0 {
-        tally.dangerous += risks.add_dangers(company, casting, lasts)
-      }
+      if casting.vacant == 0 { tally.dangerous += risks.add_dangers(casting, lasts) }
     })
 
     risks.tallies.push(tally)
@@ -34,12 +32,12 @@ pub fn survey(company: Company, up_to: AbsenceSize) -> Risks {
 
 // Each of `lasts` would cancel the show by dropping out of the casting. Returns how many of those
 // sets are dangerous.
-simd fn Risks.add_dangers(edit self, company: Company, casting: Casting, lasts: Performers) -> Int {
+simd fn Risks.add_dangers(edit self, casting: Casting, lasts: Performers) -> Int {
   var count = 0
   for last in masks.members(lasts) {
     repaired = casting.vacating(last)
-    if repaired.verdict(company) is :canceled(shortage)
-        and is_dangerous(company, repaired.absent, shortage) {
+    if repaired.verdict() is :canceled(shortage)
+        and is_dangerous(casting.company, repaired.absent, shortage) {
       @dangers.get_or_insert(shortage.roles, []).push(repaired.absent)
       count += 1
     }
