@@ -8,7 +8,7 @@ import arrays
 import hint
 import ./company { Cast, Company, Performer, Performers, Role, Roles }
 import ./masks { capacity, has, members, only, without }
-import ./verdict { Shortage, Verdict }
+import ./verdict { Shortage, Verdict, can_play, is_cover, is_present }
 
 pub type Casting {
   pub readonly company: read Company,
@@ -18,6 +18,40 @@ pub type Casting {
   pub readonly changed: Roles,  // those whose entry in `cast` isn't their usual performer
   pub readonly absent: Performers,
   pub readonly vacant: Roles,
+}
+  // Unless a role is vacant, each is played by someone present who knows it, and who has no other.
+  claim if @vacant == 0 {
+    every role in 0..@company.roles.count() {
+      is_filled(@company, @absent, @idle, @cast, @role_of, role)
+    }
+  }
+
+  claim every performer in 0..64 {
+    if has(@idle, performer) { is_present(@company, @absent, performer) }
+  }
+
+  claim every role in 0..64 {
+    has(@changed, role) == (@cast[role] != @company.usual_cast[role])
+  }
+
+spec fn is_filled(
+  company: Company,
+  absent: Performers,
+  idle: Performers,
+  cast: Cast,
+  role_of: [Role; capacity],
+  role: Int,
+) -> Bool {
+  0 <= role < 64
+    and can_play(company, absent, cast[role], role)
+    and role_of[cast[role]] == role
+    and not has(idle, cast[role])
+}
+
+// So a sheet can be printed from a casting with no further check.
+pub proof fn a_full_casting_is_a_cover(casting: Casting) {
+  require casting.vacant == 0
+  claim is_cover(casting.company, casting.absent, casting.cast)
 }
 
 // The cheapest chains for the roles that nobody idle knows. Most repairs need no chain, so these
@@ -47,9 +81,18 @@ pub fn cover(company: Company, absent: Performers) -> Verdict {
 }
 
 pub fn Casting.usual(company: Company) -> Casting {
+  _ = verdict.checked(company, 0, :goes_on(company.usual_cast))
   var role_of = [Role(0); capacity], idle = company.performers.all()
-  for role in members(company.roles.all()) {
-    role_of[company.usual_cast[role]] = role
+  for role in 0..company.roles.count() {
+    invariant every earlier in 0..role {
+      is_filled(company, 0, idle, company.usual_cast, role_of, earlier)
+    }
+
+    invariant every performer in 0..64 {
+      if has(idle, performer) { is_present(company, 0, performer) }
+    }
+
+    role_of[company.usual_cast[role]] = Role(role)
     idle = without(idle, company.usual_cast[role])
   }
 
@@ -59,6 +102,8 @@ pub fn Casting.usual(company: Company) -> Casting {
 // Returns the casting after one more performer drops out. The chains have to be new, or left from
 // an earlier call on this casting.
 pub inline fn Casting.dropping(self, performer: Performer, edit chains: Chains) -> Casting {
+  claim result.absent == @absent | only(performer)
+
   var next = self
   next.drop_out(performer, edit chains)
   next
@@ -85,11 +130,31 @@ inline fn Casting.drop_out(edit self, performer: Performer, edit chains: Chains)
 
   @absent |= only(performer)
   loop {
+    invariant if @vacant == 0 {
+      every other in 0..@company.roles.count() {
+        other == role or is_filled(@company, @absent, @idle, @cast, @role_of, other)
+      }
+    }
+
+    invariant every other in 0..64 {
+      if has(@idle, other) { is_present(@company, @absent, other) }
+    }
+
+    invariant every other in 0..64 {
+      has(@changed, other) == (@cast[other] != @company.usual_cast[other])
+    }
+
     volunteers = @company.knowers[role] & @idle
     successor = if volunteers != 0 {
       Performer(volunteers.trailing_zeros())
     } else {
       chains.successor[role]
+    }
+
+    // The search isn't proved, so each link of its chain is checked.
+    if not has(@company.performers.all() & ~@absent, successor)
+        or not has(@company.learned[successor], role) {
+      panic("the search proposed someone who can't play the role")
     }
 
     role_left = @role_of[successor]
@@ -108,14 +173,27 @@ inline fn Casting.drop_out(edit self, performer: Performer, edit chains: Chains)
 // If the show goes on without this busy performer, and someone idle takes their role, returns the
 // role and who takes it. That's what `dropping` would do, but this doesn't build a casting.
 pub inline fn Casting.stand_in(self, performer: Performer) -> (Role, Performer)? {
+  require not has(@idle, performer)
+  claim if result is some((role, stand_in)) {
+    is_cover(@company, @absent | only(performer), recast(@cast, role, stand_in))
+  }
+
   role = @role_of[performer]
   volunteers = @company.knowers[role] & @idle
   if volunteers == 0 or @vacant != 0 { return none }
   (role, Performer(volunteers.trailing_zeros()))
 }
 
+spec fn recast(cast: Cast, role: Role, performer: Performer) -> Cast {
+  var next = cast
+  next[role] = performer
+  next
+}
+
 // Returns the casting after someone who isn't spare drops out.
 pub inline fn Casting.vacating(self, performer: Performer) -> Casting {
+  require not has(@idle, performer)
+
   Casting { ..self, absent: @absent | only(performer), vacant: @vacant | only(@role_of[performer]) }
 }
 

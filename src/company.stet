@@ -1,5 +1,5 @@
 // Who is in the company, which roles they know, and which scenes those roles are in.
-import ./masks { Index, Mask, capacity }
+import ./masks { Index, Mask, capacity, has }
 import ./names { Names }
 
 pub type Performer = Index
@@ -24,6 +24,11 @@ pub type Company {
   pub readonly usual_role: [Roles; capacity] = [0; capacity],    // by performer
   pub readonly usual_cast: Cast = [0; capacity],
 }
+  claim every performer in 0..64 {
+    every role in 0..64 {
+      has(@learned[performer], role) == has(@knowers[role], performer)
+    }
+  }
 
 pub fn Company.new() -> Company { Company {} }
 

@@ -93,11 +93,11 @@ spec fn is_shortage(company: Company, absent: Performers, shortage: Shortage) ->
     and shortage.available.count_ones() < shortage.roles.count_ones()
 }
 
-spec fn can_play(company: Company, absent: Performers, performer: Int, role: Int) -> Bool {
+pub spec fn can_play(company: Company, absent: Performers, performer: Int, role: Int) -> Bool {
   is_present(company, absent, performer) and has(company.learned[performer], role)
 }
 
-spec fn is_present(company: Company, absent: Performers, performer: Int) -> Bool {
+pub spec fn is_present(company: Company, absent: Performers, performer: Int) -> Bool {
   0 <= performer < company.performers.count() and not has(absent, performer)
 }
 
