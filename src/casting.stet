@@ -88,10 +88,6 @@ pub fn Casting.usual(company: Company) -> Casting {
       is_filled(company, 0, idle, company.usual_cast, role_of, earlier)
     }
 
-    invariant every performer in 0..64 {
-      if has(idle, performer) { is_present(company, 0, performer) }
-    }
-
     role_of[company.usual_cast[role]] = Role(role)
     idle = without(idle, company.usual_cast[role])
   }

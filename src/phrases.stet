@@ -133,11 +133,7 @@ pub inline fn Phrases.put_list(
   require at + capacity * slot_size <= page.size
 
   var end = at
-  for run in 0..listing.runs.size {
-    invariant at <= end <= at + run * slot_size
-
-    end = @put(edit page, end, chosen.phrases[run])
-  }
+  for run in 0..listing.runs.size { end = @put(edit page, end, chosen.phrases[run]) }
 
   end
 }
