@@ -12,8 +12,7 @@ pub type Scenes = Mask
 // Who plays each role. Entries past the last role mean nothing.
 pub type Cast = [Performer; capacity]
 
-// Who knows a role and who usually plays it are each stored both ways, so that a search can go
-// either way. A performer's `usual_role` is a set of one role, or of none.
+// Who knows a role is stored both ways, so that a search can go either way.
 pub type Company {
   pub performers: Names = Names.new(),
   pub roles: Names = Names.new(),
@@ -21,7 +20,6 @@ pub type Company {
   pub readonly learned: [Roles; capacity] = [0; capacity],       // by performer
   pub readonly knowers: [Performers; capacity] = [0; capacity],  // by role
   pub appearances: [Scenes; capacity] = [0; capacity],           // by role
-  pub readonly usual_role: [Roles; capacity] = [0; capacity],    // by performer
   pub readonly usual_cast: Cast = [0; capacity],
 }
   claim every performer in 0..64 {
@@ -38,7 +36,6 @@ pub fn Company.teach(edit self, performer: Performer, role: Role) {
 }
 
 pub fn Company.set_usual_role(edit self, performer: Performer, role: Role) {
-  @usual_role[performer] = masks.only(role)
   @usual_cast[role] = performer
 }
 

@@ -36,6 +36,9 @@ fn Casting.dropping(self, company: Company, performer: Performer) -> Casting? {
 
 // Returns who can drop out, and who steps into each of their roles.
 fn Casting.repairs(self, company: Company) -> (Performers, Cast) {
+  var usual_role = [Roles(0); capacity]  // by performer, as a set of one role or of none
+  for role in members(company.roles.all()) { usual_role[company.usual_cast[role]] = only(role) }
+
   var spare = @idle, successor = @cast
   var cost_to_free = [u8(0); capacity]
   var offered_within = [Roles(0); capacity + 1]  // the roles on offer at each cost or less
@@ -44,7 +47,7 @@ fn Casting.repairs(self, company: Company) -> (Performers, Cast) {
     var next_wave: Performers = 0
     for performer in members(wave) {
       base = cost_to_free[performer]
-      offers = [(company.usual_role[performer], base), (company.learned[performer], base + 1)]
+      offers = [(usual_role[performer], base), (company.learned[performer], base + 1)]
       for (roles, cost) in offers {
         cheaper = roles & ~offered_within[cost]
         if cheaper == 0 { continue }
