@@ -61,6 +61,15 @@ verdicts=$(showgo sheets ladder --up-to 4 | grep '^The show' |
   awk '/goes on/ { covered++ } END { print NR, NR - covered }')
 expect_same "sheets and failures" "$verdicts" "679121 $failures"
 
+# A very long name makes the program word each sheet plainly. No role is in s62, so it's never
+# printed, and the sheets have to be the same. In the second company, most repairs take one step.
+company 48 '(p >= 48 && (r + 3 * p) % 5 == 0 && r % 7 > 0) || (p == r + 1 && r % 7 == 0)' > swings
+for name in ladder swings; do
+  sed "s/^scene s62$/scene $(printf '%0100d' 0)/" "$name" > long_name
+  expect_same "sheets of $name" \
+    "$(showgo sheets "$name" --up-to 4 | cksum)" "$(showgo sheets long_name --up-to 4 | cksum)"
+done
+
 # Teaching the best lesson saves just as many sets as it promised to.
 showgo teach ladder > advice
 sed -n 5p advice | tr -d , > best
