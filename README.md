@@ -40,19 +40,34 @@ There can be up to 64 scenes, 64 roles and 64 performers. A role lists its scene
     performer Cy: Mate
 
 ## Speed
-Each set of performers, roles or scenes is one 64-bit word. With 64 performers there are 679,120 sets of up to four absences. On the slowest companies that we tried, `risks` and `teach` took 0.2 s, and `sheets --up-to 4` took 2 s to print 1.5 GB.
+Each set of performers, roles or scenes is one 64-bit word. With 64 performers there are 679,120 sets of up to four absences. These times are for a company of 12 leads, 36 in the ensemble, 4 standbys and 12 swings, like the twenty that slow/load.sh runs. Each command uses one core, and about 1 MB of memory.
+
+| Command | Time |
+|-|-|
+| `risks` or `teach` | 2 ms |
+| `sheets --up-to 4`, with its 360 MB thrown away | 30 ms |
+| The same into a file | 0.1 s |
+| The same into a pipe | 0.2 to 0.4 s |
+
+Where most sets cancel the show, `risks` and `teach` take up to 0.2 s, and `sheets --up-to 4` about 0.4 s before the cost of writing. `sheets` also takes about that long if any name is over 62 bytes, or if a role and someone who knows it have over 59 bytes of name between them.
 
 ## What's proved, and what's tested
-**Checked for every set of absences** that `cover`, `sheets` or `risks` looks at. The search itself isn't proved, but the check is, and a wrong answer would stop the program before it was printed.
-- A cover sheet fills each role once with someone present who knows it, and gives nobody two roles.
+The rules are:
+- A cover fills each role once with someone present who knows it, and gives nobody two roles.
 - A failure names a group of roles and everyone present who knows one of them, and there are fewer of those people than roles.
 
+**Checked as the program runs.** The search itself isn't proved, but the check is, and a wrong answer would stop the program before it was printed.
+- The cast that `cover` prints, and the usual cast.
+- Every failure that `cover` or `sheets` prints, and the failure behind every combination that `risks` lists.
+
 **Proved**
-- When there's such a group, no cast at all could perform the show.
+- Every cast that `sheets` finds is a cover. When a repair takes a chain of moves, that rests on a check that each person in it is present and knows their new role.
+- When there's a failure, no cast at all could perform the show.
 - When nobody is absent, the cast that's chosen is the usual one.
 
 **Only tested,** the first three against a plain model in src/model.tests:
-- The search always gives an answer that passes the check, and changes as few roles as possible.
-- Every set of absences is visited once, and `risks` lists exactly the dangerous ones.
+- The search always gives an answer that passes the checks, and changes as few roles as possible.
+- `sheets` visits every set of absences once, and `risks` counts those that cancel the show and lists exactly the dangerous ones. `risks` doesn't build or check a cast for the sets that the show survives.
 - `teach` counts correctly what each lesson saves, and picks the best.
-- Reading the file and the absent people's names, and putting the answers into words.
+- Among equally good casts, the search picks the same one as the plain search in src/plain.tests.
+- Reading the file and the absent people's names, and putting the answers into words. `sheets` puts its text together from phrases and from the sheet for a smaller set, and that's compared with wording each sheet plainly.
