@@ -3,7 +3,6 @@
 // That's hundreds of megabytes for a full company, so the sheets are put together from phrases.
 // Sets that differ only in their last person have nearly the same sheet. So the sheet for the
 // others is drafted once, and each set copies what it can from that.
-import hint
 import ./absences { AbsenceSize }
 import ./casting { Casting, Chains }
 import ./company { Company, Performer, Performers, Role }
@@ -94,8 +93,6 @@ simd fn put_group(
   casting: Casting,
   lasts: Performers,
 ) -> Size {
-  hint.no_inline()
-
   draft.rewrite(book, casting)
   var end = start, chains = Chains.new()
   for last in members(lasts) {
@@ -161,8 +158,6 @@ simd fn put_verdict(
   book: Phrasebook,
   casting: Casting,
 ) -> Size {
-  hint.no_inline()
-
   if casting.vacant != 0 { return put_shortage(edit sheet, start, book, casting) }
 
   var at = book.phrases.put(edit sheet, start, book.goes_on[casting.changed.count_ones()])
@@ -182,8 +177,6 @@ simd fn put_verdict(
 }
 
 simd fn put_shortage(edit sheet: [u8], start: Size, book: Phrasebook, casting: Casting) -> Size {
-  hint.no_inline()
-
   :canceled(shortage) = casting.verdict() else panic("a vacant role cancels the show")
   var at = book.phrases.put(edit sheet, start, book.cant_go_on[shortage.available.count_ones()])
   at = book.phrases.put(edit sheet, at, book.role_counts[shortage.roles.count_ones()])

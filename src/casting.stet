@@ -4,8 +4,6 @@
 // and gives as few of those as possible to someone other than their usual performer. When a
 // performer drops out, a chain of people each step into the last one's role, ending with someone
 // who was idle. Taking the cheapest such chain keeps both properties.
-import arrays
-import hint
 import ./company { Cast, Company, Performer, Performers, Role, Roles }
 import ./masks { capacity, has, members, only, without }
 import ./verdict { Shortage, Verdict, can_play, is_cover, is_present }
@@ -203,8 +201,6 @@ pub inline fn Casting.vacating(self, performer: Performer) -> Casting {
 //
 // The order of the visits decides between chains that cost the same.
 simd fn Casting.search(self) -> Chains {
-  hint.no_inline()
-
   remote = @remote_roles()
   var cost_to_refill = [u8(1); capacity], holders: Performers = 0, helpers: Performers = 0
   for role in members(remote) {
@@ -343,4 +339,10 @@ inline fn Casting.doubtful_roles(self) -> Roles {
   doubtful
 }
 
-const each_alone: [Performers; capacity] = arrays.filled_by(index => only(Performer(index)))
+const each_alone = sets_of_one()
+
+fn sets_of_one() -> [Performers; capacity] {
+  var sets = [Performers(0); capacity]
+  for index in members(masks.first(capacity)) { sets[index] = only(index) }
+  sets
+}

@@ -1,6 +1,5 @@
 // The pieces of a company's short sheets, each worded once. Put together, they give the same text
 // as `sheets.add_short_sheet`.
-import arrays
 import ./company { Company }
 import ./masks { capacity, members }
 import ./names { Names }
@@ -33,6 +32,9 @@ pub data Phrasebook {
 pub fn Phrasebook.of(company: Company) -> Phrasebook {
   var phrases = Phrases.new()
   scenes = phrases.add_listing(company.scenes)
+  var appearances = [scenes.select(0); capacity]
+  for role, chosen in company.appearances { appearances[role] = scenes.select(chosen) }
+
   Phrasebook {
     listed_roles: add_names(edit phrases, company.roles, separator),
     listed_performers: add_names(edit phrases, company.performers, separator),
@@ -55,7 +57,7 @@ pub fn Phrasebook.of(company: Company) -> Phrasebook {
     nobody: phrases.add("nobody\n"),
     none_of_them: phrases.add("none\n"),
     no_scenes: scenes.select(0),
-    appearances: arrays.filled_by(role => scenes.select(company.appearances[role])),
+    appearances,
     scenes,
     phrases,
   }
