@@ -2,6 +2,7 @@
 import ./casting { Casting, Chains }
 import ./company { Company, Performers }
 import ./masks
+import ./verdict { is_complete }
 
 pub const max_size = 4
 
@@ -9,6 +10,8 @@ pub type AbsenceSize = Int where 1 <= it <= max_size
 
 // Visits the sets in dictionary order, each with the casting that `casting.cover` finds for it.
 pub fn each_absence<E>(company: Company, size: AbsenceSize, visit: fn(Casting) fails E) {
+  proved require is_complete(company)
+
   each_group(company, size, (casting, lasts) => {
     var chains = Chains.new()
     for last in masks.members(lasts) { visit(casting.dropping(last, edit chains)) }
@@ -18,6 +21,8 @@ pub fn each_absence<E>(company: Company, size: AbsenceSize, visit: fn(Casting) f
 // Visits together the sets that differ only in their last person, with the casting for the others
 // and the choices of a last person.
 pub fn each_group<E>(company: Company, size: AbsenceSize, visit: fn(Casting, Performers) fails E) {
+  proved require is_complete(company)
+
   each_extension(Casting.usual(company), company.performers.all(), size, visit)
 }
 
@@ -52,6 +57,8 @@ pub fn each_canceling<E>(
   size: AbsenceSize,
   visit: fn(Casting, Performers, Performers) fails E,
 ) {
+  proved require is_complete(company)
+
   each_canceling_extension(Casting.usual(company), company.performers.all(), size, visit)
 }
 

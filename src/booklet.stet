@@ -10,6 +10,7 @@ import ./masks { capacity, has, members }
 import ./phrasebook { Phrasebook }
 import ./phrases { Selection, put_part, separator, slot_size }
 import ./sheets
+import ./verdict { is_complete }
 
 // Files take output fastest in large, whole blocks. This one still fits in the processor's cache.
 const default_block_size = 256 * 1024
@@ -41,6 +42,8 @@ pub fn write<E>(
   add: fn([u8]) fails E,
   block_size: Size = default_block_size,
 ) {
+  proved require is_complete(company)
+
   book = Phrasebook.of(company) catch _ { return write_plainly(company, up_to, add) }
   outline = Outline { line_breaks: [0; capacity + 1], scenes: book.no_scenes }
   var draft = Draft { text: List.filled(window_size, 0), outline, scratch: outline }
@@ -67,6 +70,8 @@ pub fn write<E>(
 
 // This works for names of any length.
 fn write_plainly<E>(company: Company, up_to: AbsenceSize, add: fn([u8]) fails E) {
+  proved require is_complete(company)
+
   var text = usual_sheet(company)
   add(text)
   for size in 1..=up_to {
@@ -80,6 +85,8 @@ fn write_plainly<E>(company: Company, up_to: AbsenceSize, add: fn([u8]) fails E)
 }
 
 fn usual_sheet(company: Company) -> Text {
+  proved require is_complete(company)
+
   sheets.full_sheet(company, 0, casting.cover(company, 0))
 }
 

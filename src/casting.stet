@@ -6,7 +6,7 @@
 // who was idle. Taking the cheapest such chain keeps both properties.
 import ./company { Cast, Company, Performer, Performers, Role, Roles }
 import ./masks { capacity, has, members, only, without }
-import ./verdict { Shortage, Verdict, can_play, is_cover, is_present }
+import ./verdict { Shortage, Verdict, can_play, is_complete, is_cover, is_present }
 
 pub type Casting {
   pub readonly company: read Company,
@@ -64,6 +64,7 @@ pub fn Chains.new() -> Chains { Chains {} }
 
 // Returns the cover for one set of absences, or the reason that there is none.
 pub fn cover(company: Company, absent: Performers) -> Verdict {
+  proved require is_complete(company)
   claim verdict.is_right(company, absent, result)
 
   // Nobody is moved when nobody is absent.
@@ -79,6 +80,8 @@ pub fn cover(company: Company, absent: Performers) -> Verdict {
 }
 
 pub fn Casting.usual(company: Company) -> Casting {
+  proved require is_complete(company)
+
   _ = verdict.checked(company, 0, :goes_on(company.usual_cast))
   var role_of = [Role(0); capacity], idle = company.performers.all()
   for role in 0..company.roles.count() {

@@ -31,6 +31,13 @@ pub type Company {
 pub fn Company.new() -> Company { Company {} }
 
 pub fn Company.teach(edit self, performer: Performer, role: Role) {
+  claim every person in 0..64 {
+    every part in 0..64 {
+      has(@learned[person], part)
+        == (has(old @learned[person], part) or (person == performer and part == role))
+    }
+  }
+
   @learned[performer] |= masks.only(role)
   @knowers[role] |= masks.only(performer)
 }

@@ -8,8 +8,9 @@
 // A star marks the role that a performer usually plays.
 import unicode
 import ./company { Company, Roles }
-import ./masks { Index }
+import ./masks { Index, has }
 import ./names { Names }
+import ./verdict { can_play, has_no_strangers, is_complete }
 
 pub data Mistake { line_number: Int?, message: Text }
 
@@ -18,10 +19,14 @@ type Kind = scene | role | performer
 // A line's list is kept as text until every name has been declared.
 type Entry { line_number: Int, kind: Kind, index: Index, list: Str }
 
-// The company that's returned has a complete usual cast, in which nobody has two roles.
 pub fn parse(text: Str) -> Company {
+  // Every file that's accepted has a whole usual cast, in which nobody has two roles.
+  claim if succeeds { is_complete(result) }
+
   var company = Company.new(), entries = List<Entry>()
   for at, raw_line in text.trim_prefix("\u{feff}").lines() {
+    invariant has_no_strangers(company) and declares_each_name(entries, company)
+
     line = unicode.trim(raw_line)
     if line.is_empty() or line.starts_with("#") { continue }
     entries.push(declare(edit company, line, at + 1))
@@ -32,7 +37,15 @@ pub fn parse(text: Str) -> Company {
   }
 
   var cast_roles: Roles = 0
-  for entry in entries {
+  for at, entry in entries {
+    invariant has_no_strangers(company) and declares_each_name(entries, company)
+    invariant is_cast_so_far(company, cast_roles)
+    invariant every later in at..entries.size {
+      if entries[later].kind is :performer {
+        has_no_role_yet(company, cast_roles, entries[later].index)
+      }
+    }
+
     match entry.kind {
       :scene => {}
       :role => read_appearances(edit company, entry)
@@ -41,7 +54,7 @@ pub fn parse(text: Str) -> Company {
   }
 
   for entry in entries {
-    if entry.kind is :role and not masks.has(cast_roles, entry.index) {
+    if entry.kind is :role and not has(cast_roles, entry.index) {
       name = company.roles.name(entry.index)
       fail mistake(entry.line_number, "nobody usually plays {name}: mark someone with *{name}")
     }
@@ -51,6 +64,13 @@ pub fn parse(text: Str) -> Company {
 }
 
 fn declare(edit company: Company, line: Str, line_number: Int) -> Entry {
+  claim company.learned == old company.learned
+  claim if succeeds {
+    result.index == count_of(old company, result.kind) and every kind: Kind {
+      count_of(company, kind) == count_of(old company, kind) + Int(kind == result.kind)
+    }
+  }
+
   keyword = line[..line.find_in(blanks) else line.size]
   kind = Kind.from_name(keyword)
     else fail mistake(line_number, "a line has to begin with scene, role or performer")
@@ -96,21 +116,46 @@ fn read_appearances(edit company: Company, entry: Entry) {
 }
 
 fn read_learned_roles(edit company: Company, edit cast_roles: Roles, entry: Entry) {
+  proved require entry.index < company.performers.count() and has_no_strangers(company)
+  proved require is_cast_so_far(company, cast_roles)
+  proved require has_no_role_yet(company, cast_roles, entry.index)
+  claim if succeeds {
+    has_no_strangers(company) and is_cast_so_far(company, cast_roles)
+  }
+
+  claim every other in 0..64 {
+    if other != entry.index and has_no_role_yet(old company, old cast_roles, other) {
+      has_no_role_yet(company, cast_roles, other)
+    }
+  }
+
   items = entry.items()
   if items.count(item => item.starts_with("*")) > 1 {
     fail mistake(entry.line_number, "a performer can have only one usual role")
   }
 
-  for item in items {
+  for at, item in items {
+    invariant has_no_strangers(company) and is_cast_so_far(company, cast_roles)
+    invariant every role in 0..64 {
+      if has(cast_roles, role) and company.usual_cast[role] != entry.index {
+        has(old cast_roles, role) and company.usual_cast[role] == old company.usual_cast[role]
+      }
+    }
+
+    invariant has_no_role_yet(company, cast_roles, entry.index)
+      or items[..at].count(each => each.starts_with("*")) > 0
+
     role = look_up(company.roles, :role, unicode.trim(item.trim_prefix("*")), entry.line_number)
     company.teach(entry.index, role)
     if not item.starts_with("*") { continue }
 
-    if masks.has(cast_roles, role) {
+    if has(cast_roles, role) {
       rival = company.performers.name(company.usual_cast[role])
       fail mistake(entry.line_number, "{rival} already plays {company.roles.name(role)}")
     }
 
+    prove items[..at + 1].count(each => each.starts_with("*")) <= 1
+    prove has_no_role_yet(company, cast_roles, entry.index)
     company.set_usual_role(entry.index, role)
     cast_roles |= masks.only(role)
   }
@@ -125,3 +170,42 @@ fn look_up(names: Names, kind: Kind, name: Str, line_number: Int) -> Index {
 }
 
 fn mistake(line_number: Int, take message: Text) -> Mistake { Mistake { line_number, message } }
+
+spec fn count_of(company: Company, kind: Kind) -> Int {
+  match kind {
+    :scene => company.scenes.count()
+    :role => company.roles.count()
+    :performer => company.performers.count()
+  }
+}
+
+// Each entry is for a different one of the company's names, and every role has one.
+spec fn declares_each_name(entries: [Entry], company: Company) -> Bool {
+  (every entry in entries { entry.index < count_of(company, entry.kind) })
+    and (every a in 0..entries.size {
+      every b in 0..a {
+        entries[a].kind != entries[b].kind or entries[a].index != entries[b].index
+      }
+    })
+    and every role in 0..company.roles.count() { declares_role(entries, role) }
+}
+
+spec fn declares_role(entries: [Entry], role: Int) -> Bool {
+  any entry in entries { entry.kind is :role and entry.index == role }
+}
+
+spec fn is_cast_so_far(company: Company, cast_roles: Roles) -> Bool {
+  every role in 0..64 {
+    if has(cast_roles, role) {
+      can_play(company, 0, company.usual_cast[role], role) and every other in 0..role {
+        if has(cast_roles, other) { company.usual_cast[other] != company.usual_cast[role] }
+      }
+    }
+  }
+}
+
+spec fn has_no_role_yet(company: Company, cast_roles: Roles, performer: Int) -> Bool {
+  every role in 0..64 {
+    if has(cast_roles, role) { company.usual_cast[role] != performer }
+  }
+}

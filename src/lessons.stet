@@ -9,6 +9,7 @@ import ./casting { Casting, Chains }
 import ./company { Company, Performer, Performers, Role }
 import ./counters { Counters }
 import ./masks { capacity, members }
+import ./verdict { is_complete }
 
 // `saves` counts the sets of absences that would no longer cancel the show: those of one person,
 // those of two, and so on.
@@ -18,6 +19,8 @@ pub data Lesson { role: Role, pupil: Performer, saves: List<Int> }
 pub data Advice { lessons: List<Lesson>, is_ever_canceled: Bool }
 
 pub fn advise(company: Company, up_to: AbsenceSize) -> Advice {
+  proved require is_complete(company)
+
   // Each size of absence narrows down a role's best pupils, so those that are left tie on `saves`.
   var best_pupils = [company.performers.all(); capacity], saves = List.filled(capacity, List<Int>())
   var is_ever_canceled = false

@@ -13,6 +13,7 @@ import ./lessons
 import ./masks
 import ./risks
 import ./sheets
+import ./verdict { is_complete }
 
 // Checks a musical's understudy cover. FILE has lines like these:
 //
@@ -75,6 +76,8 @@ fn run(command: Command) -> Outcome {
 }
 
 fn load(file: cli.File) -> Company {
+  claim if succeeds { is_complete(result) }
+
   company_file.parse(io.read_text(file.path())) catch company_file.Mistake(mistake) {
     place = if mistake.line_number is some(number) { ":{number}" } else { "" }
     fail BadInput { message: "{file.text()}{place}: {mistake.message}" }
@@ -82,6 +85,8 @@ fn load(file: cli.File) -> Company {
 }
 
 fn print_cover(company: Company, absent_names: [Text]) -> Outcome {
+  proved require is_complete(company)
+
   var absent: Performers = 0
   for name in absent_names {
     performer = company.performers.find(name)
@@ -96,17 +101,23 @@ fn print_cover(company: Company, absent_names: [Text]) -> Outcome {
 
 // There can be gigabytes of sheets, so they're printed as they're found.
 fn print_sheets(company: Company, up_to: AbsenceSize) -> Outcome {
+  proved require is_complete(company)
+
   io.with_stdout(add => booklet.write(company, up_to, add))
   :fine
 }
 
 fn print_risks(company: Company, up_to: AbsenceSize) -> Outcome {
+  proved require is_complete(company)
+
   found = risks.survey(company, up_to)
   io.with_stdout(add => found.write(company, add))
   if found.dangers.is_empty() { :fine } else { :canceled }
 }
 
 fn print_advice(company: Company, up_to: AbsenceSize) -> Outcome {
+  proved require is_complete(company)
+
   print(lessons.advise(company, up_to).describe(company))
   :fine
 }

@@ -5,12 +5,16 @@ import ./masks { Count, Index, Mask }
 // Names that differ only in case, or in how an accent was typed, are the same name.
 pub type Names { spellings: List<Text>, by_spelling: Map<Text, Index>, by_key: Map<Text, Index> }
   where spellings.size <= masks.capacity
+  claim every _, index in @by_spelling { index < @spellings.size }
+  claim every _, index in @by_key { index < @spellings.size }
 
 pub type NameError = taken | full
 
 pub fn Names.new() -> Names { Names { spellings: [], by_spelling: Map(), by_key: Map() } }
 
 pub fn Names.add(edit self, name: Str) -> Index {
+  claim if succeeds { result == (old self).count() and @count() == result + 1 }
+
   key = unicode.name_key(name)
   if @by_key.has(key) { fail NameError.taken }
   index = Index.of(@spellings.size) else fail NameError.full
@@ -22,6 +26,8 @@ pub fn Names.add(edit self, name: Str) -> Index {
 
 // A name is nearly always typed as it was declared, which saves working out its key.
 pub fn Names.find(self, name: Str) -> Index? {
+  claim if result is some(index) { index < @count() }
+
   @by_spelling.get(name) else @by_key.get(unicode.name_key(name))
 }
 

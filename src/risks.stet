@@ -6,7 +6,7 @@ import ./casting { Casting }
 import ./company { Company, Performers, Roles }
 import ./masks
 import ./sheets
-import ./verdict { Shortage }
+import ./verdict { Shortage, is_complete }
 
 pub data Risks {
   tallies: List<Tally>,                   // for one absence, two absences, and so on
@@ -16,6 +16,8 @@ pub data Risks {
 pub data Tally { sets: Int = 0, canceling: Int = 0, dangerous: Int = 0 }
 
 pub fn survey(company: Company, up_to: AbsenceSize) -> Risks {
+  proved require is_complete(company)
+
   var risks = Risks { tallies: [], dangers: Map() }
   for size in 1..=up_to {
     var tally = Tally { sets: absences.set_count(company.performers.count(), size) }

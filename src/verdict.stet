@@ -71,6 +71,21 @@ pub spec fn is_right(company: Company, absent: Performers, verdict: Verdict) -> 
   }
 }
 
+// The usual cast can perform the show, and only the company's own people know its own roles.
+pub spec fn is_complete(company: Company) -> Bool {
+  is_cover(company, 0, company.usual_cast) and has_no_strangers(company)
+}
+
+pub spec fn has_no_strangers(company: Company) -> Bool {
+  every performer in 0..64 {
+    every role in 0..64 {
+      if has(company.learned[performer], role) {
+        performer < company.performers.count() and role < company.roles.count()
+      }
+    }
+  }
+}
+
 // Each role is filled by someone present who knows it, and nobody has two roles.
 pub spec fn is_cover(company: Company, absent: Performers, cast: Cast) -> Bool {
   (every role in 0..company.roles.count() { can_play(company, absent, cast[role], role) })
