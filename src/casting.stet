@@ -6,7 +6,7 @@
 // who was idle. Taking the cheapest such chain keeps both properties.
 import ./company { Cast, Company, Performer, Performers, Role, Roles }
 import ./masks { capacity, has, members, only, without }
-import ./verdict { Shortage, Verdict, can_play, is_complete, is_cover, is_present }
+import ./verdict { Shortage, Verdict, can_play, is_complete, is_cover, is_present, recast }
 
 pub type Casting {
   pub readonly company: read Company,
@@ -179,12 +179,6 @@ pub inline fn Casting.stand_in(self, performer: Performer) -> (Role, Performer)?
   volunteers = @company.knowers[role] & @idle
   if volunteers == 0 or @vacant != 0 { return none }
   (role, Performer(volunteers.trailing_zeros()))
-}
-
-spec fn recast(cast: Cast, role: Role, performer: Performer) -> Cast {
-  var next = cast
-  next[role] = performer
-  next
 }
 
 // Returns the casting after someone who isn't spare drops out.

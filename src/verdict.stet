@@ -1,5 +1,5 @@
 // The answer for one set of absences, and the check that every answer has to pass.
-import ./company { Cast, Company, Performers, Roles }
+import ./company { Cast, Company, Performer, Performers, Role, Roles }
 import ./masks { capacity, has }
 
 pub type Verdict = goes_on(Cast) | canceled(Shortage)
@@ -71,6 +71,13 @@ pub spec fn is_right(company: Company, absent: Performers, verdict: Verdict) -> 
   }
 }
 
+// Some cast could perform the show.
+pub spec fn can_go_on(company: Company, absent: Performers) -> Bool {
+  opaque
+
+  any cast: Cast { is_cover(company, absent, cast) }
+}
+
 // The usual cast can perform the show, and only the company's own people know its own roles.
 pub spec fn is_complete(company: Company) -> Bool {
   is_cover(company, 0, company.usual_cast) and has_no_strangers(company)
@@ -96,7 +103,7 @@ pub spec fn is_cover(company: Company, absent: Performers, cast: Cast) -> Bool {
 
 // The roles are the show's own, the available performers are exactly those who could play one of
 // them, and there are too few.
-spec fn is_shortage(company: Company, absent: Performers, shortage: Shortage) -> Bool {
+pub spec fn is_shortage(company: Company, absent: Performers, shortage: Shortage) -> Bool {
   (every role in 0..64 {
     if has(shortage.roles, role) { role < company.roles.count() }
   })
@@ -114,6 +121,12 @@ pub spec fn can_play(company: Company, absent: Performers, performer: Int, role:
 
 pub spec fn is_present(company: Company, absent: Performers, performer: Int) -> Bool {
   0 <= performer < company.performers.count() and not has(absent, performer)
+}
+
+pub spec fn recast(cast: Cast, role: Role, performer: Performer) -> Cast {
+  var next = cast
+  next[role] = performer
+  next
 }
 
 // The harm that must never happen: calling off a show that some cast could have performed.
