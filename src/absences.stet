@@ -12,10 +12,18 @@ pub type AbsenceSize = Int where 1 <= it <= max_size
 pub fn each_absence<E>(company: Company, size: AbsenceSize, visit: fn(Casting) fails E) {
   proved require is_complete(company)
 
-  each_group(company, size, (casting, lasts) => {
-    var chains = Chains.new()
-    for last in masks.members(lasts) { visit(casting.dropping(last, edit chains)) }
-  })
+  each_group(company, size, (casting, lasts) => each_last(casting, lasts, visit))
+}
+
+fn each_last<E>(casting: Casting, lasts: Performers, visit: fn(Casting) fails E) {
+  proved require casting.has_all_present(lasts)
+
+  var chains = Chains.new()
+  for last in masks.members(lasts) {
+    invariant casting.has_all_present(_rest.remaining) and casting.can_use(chains)
+
+    visit(casting.dropping(last, edit chains))
+  }
 }
 
 // Visits together the sets that differ only in their last person, with the casting for the others
@@ -32,9 +40,13 @@ simd fn each_extension<E>(
   count: AbsenceSize,
   visit: fn(Casting, Performers) fails E,
 ) {
+  proved require casting.has_all_present(candidates)
+
   if count == 1 { return visit(casting, candidates) }
   var chains = Chains.new()
   for performer in masks.members(candidates) {
+    invariant casting.has_all_present(_rest.remaining) and casting.can_use(chains)
+
     later = candidates & masks.after(performer)
     if later.count_ones() < count - 1 { break }
     next = casting.dropping(performer, edit chains)
@@ -70,6 +82,8 @@ simd fn each_canceling_extension<E>(
   count: AbsenceSize,
   visit: fn(Casting, Performers, Performers) fails E,
 ) {
+  proved require casting.has_all_present(candidates)
+
   if count == 1 {
     spare = casting.spare()
     lasts = if casting.vacant == 0 { candidates & ~spare } else { candidates }
@@ -80,6 +94,8 @@ simd fn each_canceling_extension<E>(
   suspects = if count == 2 { candidates & casting.exposed() } else { candidates }
   var chains = Chains.new()
   for performer in masks.members(suspects) {
+    invariant casting.has_all_present(_rest.remaining) and casting.can_use(chains)
+
     later = suspects & masks.after(performer)
     if later.count_ones() < count - 1 { break }
     next = casting.dropping(performer, edit chains)

@@ -100,9 +100,13 @@ simd fn put_group(
   casting: Casting,
   lasts: Performers,
 ) -> Size {
+  proved require casting.has_all_present(lasts)
+
   draft.rewrite(book, casting)
   var end = start, chains = Chains.new()
   for last in members(lasts) {
+    invariant casting.has_all_present(_rest.remaining) and casting.can_use(chains)
+
     edit sheet = page[end..][..window_size]
     var at = put_part(edit sheet, 0, draft.text, 0, draft.heading_end)
     at = book.phrases.put_short(edit sheet, at, book.last_performers[last])

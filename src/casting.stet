@@ -5,8 +5,13 @@
 // performer drops out, a chain of people each step into the last one's role, ending with someone
 // who was idle. Taking the cheapest such chain keeps both properties.
 import ./company { Cast, Company, Performer, Performers, Role, Roles }
-import ./masks { capacity, has, members, only, without }
-import ./verdict { Shortage, Verdict, can_play, is_complete, is_cover, is_present, recast }
+import ./hall { are_roles, deficit }
+import ./masks { Index, capacity, has, is_within, members, only, without }
+import ./verdict {
+  Shortage, Verdict, can_go_on, can_play, is_complete, is_cover, is_present, recast,
+}
+
+part proofs/casting
 
 pub type Casting {
   pub readonly company: read Company,
@@ -16,21 +21,43 @@ pub type Casting {
   pub readonly changed: Roles,  // those whose entry in `cast` isn't their usual performer
   pub readonly absent: Performers,
   pub readonly vacant: Roles,
+  sealed: ProofOnly<Roles>,
 }
-  // Unless a role is vacant, each is played by someone present who knows it, and who has no other.
-  claim if @vacant == 0 {
-    every role in 0..@company.roles.count() {
-      is_filled(@company, @absent, @idle, @cast, @role_of, role)
-    }
-  }
+  claim is_complete(@company) and is_within(@absent, @company.performers.all())
+  claim is_matching(@company, @absent, @idle, @cast, @role_of, @vacant)
 
-  claim every performer in 0..64 {
-    if has(@idle, performer) { is_present(@company, @absent, performer) }
-  }
+  // No chain leads to a vacant role, so no casting is fuller.
+  claim is_within(@vacant, @sealed) and is_sealed(@company, @absent, @idle, @role_of, @sealed)
 
   claim every role in 0..64 {
     has(@changed, role) == (@cast[role] != @company.usual_cast[role])
   }
+
+// Each role is vacant, or played by someone present who knows it and has no other. Everyone else
+// who's present is idle.
+spec fn is_matching(
+  company: Company,
+  absent: Performers,
+  idle: Performers,
+  cast: Cast,
+  role_of: [Role; capacity],
+  vacant: Roles,
+) -> Bool {
+  are_roles(company, vacant)
+    and (every role in 0..company.roles.count() {
+      has(vacant, role) or is_filled(company, absent, idle, cast, role_of, role)
+    })
+    and every performer in 0..64 {
+      if has(idle, performer) {
+        is_present(company, absent, performer)
+      } else if is_present(company, absent, performer) {
+        role = role_of[performer]
+        role < company.roles.count() and not has(vacant, role) and cast[role] == performer
+      } else {
+        true
+      }
+    }
+}
 
 spec fn is_filled(
   company: Company,
@@ -44,6 +71,57 @@ spec fn is_filled(
     and can_play(company, absent, cast[role], role)
     and role_of[cast[role]] == role
     and not has(idle, cast[role])
+}
+
+// Everyone present who knows one of the roles is already playing one of them.
+spec fn is_sealed(
+  company: Company,
+  absent: Performers,
+  idle: Performers,
+  role_of: [Role; capacity],
+  roles: Roles,
+) -> Bool {
+  are_roles(company, roles) and every role in 0..64 {
+    every performer in 0..64 {
+      if has(roles, role) and can_play(company, absent, performer, role) {
+        not has(idle, performer) and has(roles, role_of[performer])
+      }
+    }
+  }
+}
+
+pub spec fn Casting.has_present(self, performer: Int) -> Bool {
+  is_present(@company, @absent, performer)
+}
+
+pub spec fn Casting.has_all_present(self, people: Performers) -> Bool {
+  every performer in 0..64 {
+    if has(people, performer) { @has_present(performer) }
+  }
+}
+
+// Each of these people is present, and the show is canceled once any one of them drops out.
+pub spec fn Casting.is_canceled_by(self, people: Performers) -> Bool {
+  every performer in 0..64 {
+    if has(people, performer) {
+      @has_present(performer) and (@vacant != 0 or not @can_spare(performer))
+    }
+  }
+}
+
+pub spec fn Casting.has_spare(self, spare: Performers) -> Bool {
+  every performer in 0..64 { has(spare, performer) == @can_spare(performer) }
+}
+
+// They can drop out without leaving another role vacant.
+pub spec fn Casting.can_spare(self, performer: Int) -> Bool {
+  @has_present(performer)
+    and (has(@idle, performer) or not has(@stuck_roles(), @role_of[performer]))
+}
+
+// The chains are new, or they're this casting's.
+pub spec fn Casting.can_use(self, chains: Chains) -> Bool {
+  not chains.is_searched or @has_chains(chains)
 }
 
 // So a sheet can be printed from a casting with no further check.
@@ -60,11 +138,13 @@ pub type Chains {
   successor: Cast = [0; capacity],  // who steps into each of those
 }
 
+type Costs = [u8; capacity]  // by role
+
 pub fn Chains.new() -> Chains { Chains {} }
 
 // Returns the cover for one set of absences, or the reason that there is none.
 pub fn cover(company: Company, absent: Performers) -> Verdict {
-  proved require is_complete(company)
+  proved require is_complete(company) and is_within(absent, company.performers.all())
   claim verdict.is_right(company, absent, result)
 
   // Nobody is moved when nobody is absent.
@@ -72,6 +152,10 @@ pub fn cover(company: Company, absent: Performers) -> Verdict {
 
   var casting = Casting.usual(company)
   for performer in members(absent) {
+    invariant identical(casting.company, company) and is_within(_rest.remaining, absent)
+    invariant casting.absent == absent & ~_rest.remaining
+    invariant if absent == 0 { casting.vacant == 0 and casting.cast == company.usual_cast }
+
     var chains = Chains.new()
     casting.drop_out(performer, edit chains)
   }
@@ -81,6 +165,8 @@ pub fn cover(company: Company, absent: Performers) -> Verdict {
 
 pub fn Casting.usual(company: Company) -> Casting {
   proved require is_complete(company)
+  claim identical(result.company, company) and result.cast == company.usual_cast
+  claim result.absent == 0 and result.vacant == 0
 
   _ = verdict.checked(company, 0, :goes_on(company.usual_cast))
   var role_of = [Role(0); capacity], idle = company.performers.all()
@@ -89,17 +175,36 @@ pub fn Casting.usual(company: Company) -> Casting {
       is_filled(company, 0, idle, company.usual_cast, role_of, earlier)
     }
 
+    invariant every performer in 0..64 {
+      if has(idle, performer) {
+        is_present(company, 0, performer)
+      } else {
+        not is_present(company, 0, performer)
+          or (role_of[performer] < role and company.usual_cast[role_of[performer]] == performer)
+      }
+    }
+
     role_of[company.usual_cast[role]] = Role(role)
     idle = without(idle, company.usual_cast[role])
   }
 
-  Casting { company, cast: company.usual_cast, role_of, idle, changed: 0, absent: 0, vacant: 0 }
+  Casting {
+    company,
+    cast: company.usual_cast,
+    role_of,
+    idle,
+    changed: 0,
+    absent: 0,
+    vacant: 0,
+    sealed: proof_only(0),
+  }
 }
 
-// Returns the casting after one more performer drops out. The chains have to be new, or left from
-// an earlier call on this casting.
+// Returns the casting after one more performer drops out.
 pub inline fn Casting.dropping(self, performer: Performer, edit chains: Chains) -> Casting {
-  claim result.absent == @absent | only(performer)
+  proved require @has_present(performer) and @can_use(chains)
+  claim identical(result.company, @company) and result.absent == @absent | only(performer)
+  claim @can_use(chains)
 
   var next = self
   next.drop_out(performer, edit chains)
@@ -108,7 +213,11 @@ pub inline fn Casting.dropping(self, performer: Performer, edit chains: Chains) 
 
 inline fn Casting.drop_out(edit self, performer: Performer, edit chains: Chains) {
   require not has(@absent, performer)
+  proved require @has_present(performer) and @can_use(chains)
+  claim identical(@company, old @company) and @absent == old @absent | only(performer)
+  claim (old self).can_use(chains)
 
+  spec before = self
   if has(@idle, performer) {
     @absent |= only(performer)
     @idle = without(@idle, performer)
@@ -118,6 +227,7 @@ inline fn Casting.drop_out(edit self, performer: Performer, edit chains: Chains)
   var role = @role_of[performer]
   if @company.knowers[role] & @idle == 0 {
     if not chains.is_searched { chains = @search() }
+    @sealed = proof_only(@unreached(chains))
     if not has(chains.refillable, role) {
       @vacant |= only(role)
       @absent |= only(performer)
@@ -125,16 +235,19 @@ inline fn Casting.drop_out(edit self, performer: Performer, edit chains: Chains)
     }
   }
 
+  prove every other in 0..64 {
+    if before.can_refill(chains, other) { not has(@sealed, other) }
+  }
+
   @absent |= only(performer)
   loop {
-    invariant if @vacant == 0 {
-      every other in 0..@company.roles.count() {
-        other == role or is_filled(@company, @absent, @idle, @cast, @role_of, other)
-      }
-    }
-
+    invariant @idle == before.idle and before.can_refill(chains, role)
+    invariant is_matching(@company, @absent, @idle, @cast, @role_of, @vacant | only(role))
     invariant every other in 0..64 {
-      if has(@idle, other) { is_present(@company, @absent, other) }
+      if before.is_busy(other) and @role_of[other] != before.role_of[other] {
+        before.can_refill(chains, before.role_of[other])
+          and before.can_refill(chains, @role_of[other])
+      }
     }
 
     invariant every other in 0..64 {
@@ -154,7 +267,11 @@ inline fn Casting.drop_out(edit self, performer: Performer, edit chains: Chains)
       panic("the search proposed someone who can't play the role")
     }
 
+    prove can_play(@company, @absent, successor, role)
+    prove has(@idle, successor)
+      or (before.is_busy(successor) and before.can_refill(chains, before.role_of[successor]))
     role_left = @role_of[successor]
+    proof stepping_in(@company, @absent, @idle, @cast, @role_of, @vacant, role, successor)
     @cast[role] = successor
     @role_of[successor] = role
     @changed = without(@changed, role) | (u64(successor != @company.usual_cast[role]) << role)
@@ -171,6 +288,7 @@ inline fn Casting.drop_out(edit self, performer: Performer, edit chains: Chains)
 // role and who takes it. That's what `dropping` would do, but this doesn't build a casting.
 pub inline fn Casting.stand_in(self, performer: Performer) -> (Role, Performer)? {
   require not has(@idle, performer)
+  proved require @has_present(performer)
   claim if result is some((role, stand_in)) {
     is_cover(@company, @absent | only(performer), recast(@cast, role, stand_in))
   }
@@ -184,8 +302,15 @@ pub inline fn Casting.stand_in(self, performer: Performer) -> (Role, Performer)?
 // Returns the casting after someone who isn't spare drops out.
 pub inline fn Casting.vacating(self, performer: Performer) -> Casting {
   require not has(@idle, performer)
+  proved require @has_present(performer) and not @can_spare(performer)
+  claim identical(result.company, @company) and result.absent == @absent | only(performer)
 
-  Casting { ..self, absent: @absent | only(performer), vacant: @vacant | only(@role_of[performer]) }
+  Casting {
+    ..self,
+    absent: @absent | only(performer),
+    vacant: @vacant | only(@role_of[performer]),
+    sealed: proof_only(@stuck_roles()),
+  }
 }
 
 // Finds the cheapest chains to all the roles at once, by searching outward from the idle
@@ -198,9 +323,14 @@ pub inline fn Casting.vacating(self, performer: Performer) -> Casting {
 //
 // The order of the visits decides between chains that cost the same.
 simd fn Casting.search(self) -> Chains {
+  claim result.is_searched and @has_chains(result)
+
   remote = @remote_roles()
   var cost_to_refill = [u8(1); capacity], holders: Performers = 0, helpers: Performers = 0
   for role in members(remote) {
+    invariant is_within(_rest.remaining, remote)
+    invariant @is_set_up(remote & ~_rest.remaining, cost_to_refill, holders, helpers)
+
     cost_to_refill[role] = u8.max_value()
     holders |= only(@cast[role])
     helpers |= without(@company.knowers[role], @cast[role])
@@ -208,19 +338,16 @@ simd fn Casting.search(self) -> Chains {
 
   var chains = Chains { is_searched: true }, wave = helpers & ~holders & ~@absent
   while wave != 0 {
+    invariant @is_searching(remote, chains, cost_to_refill) and @has_reached(chains, wave)
+    invariant @is_settled(remote, chains, cost_to_refill, wave)
+
     var next_wave: Performers = 0
     for performer in members(wave) {
-      own_role = @role_of[performer]
-      cost_to_free = cost_to_refill[own_role] - u8(has(@changed, own_role))
-      for role in members(@company.learned[performer] & remote) {
-        cost = cost_to_free + u8(performer != @company.usual_cast[role])
-        if cost >= cost_to_refill[role] { continue }
+      invariant @is_searching(remote, chains, cost_to_refill)
+      invariant @has_reached(chains, _rest.remaining | next_wave)
+      invariant @is_settled(remote, chains, cost_to_refill, _rest.remaining | next_wave)
 
-        cost_to_refill[role] = cost
-        chains.successor[role] = performer
-        chains.refillable |= only(role)
-        next_wave |= only(@cast[role])
-      }
+      next_wave |= @offer(performer, remote, edit chains, edit cost_to_refill)
     }
 
     wave = next_wave & helpers
@@ -229,8 +356,61 @@ simd fn Casting.search(self) -> Chains {
   chains
 }
 
+// Offers a performer for each remote role that they know. Returns the holders of the roles that
+// this gives a cheaper chain.
+inline fn Casting.offer(
+  self,
+  performer: Performer,
+  remote: Roles,
+  edit chains: Chains,
+  edit cost_to_refill: Costs,
+) -> Performers {
+  proved require @is_searching(remote, chains, cost_to_refill) and @reaches(chains, performer)
+  claim @is_searching(remote, chains, cost_to_refill)
+  claim is_within(old chains.refillable, chains.refillable) and @has_reached(chains, result)
+  claim @has_offered(performer, remote, old cost_to_refill, cost_to_refill, result)
+
+  own_role = @role_of[performer]
+  cost_to_free = cost_to_refill[own_role] - u8(has(@changed, own_role))
+  var cheaper: Performers = 0
+  proof no_chain_is_sealed(self, chains, performer)
+  for role in members(@company.learned[performer] & remote) {
+    invariant is_within(_rest.remaining, @company.learned[performer] & remote)
+    invariant @is_searching(remote, chains, cost_to_refill)
+    invariant is_within(old chains.refillable, chains.refillable) and @has_reached(chains, cheaper)
+    invariant cost_to_refill[own_role] == old cost_to_refill[own_role]
+    invariant @has_offered(
+      performer,
+      remote & ~_rest.remaining,
+      old cost_to_refill,
+      cost_to_refill,
+      cheaper,
+    )
+
+    cost = cost_to_free + u8(performer != @company.usual_cast[role])
+    if cost >= cost_to_refill[role] { continue }
+
+    prove @has_able(performer, role) and not has(@sealed, role)
+    prove @is_busy(@cast[role]) and @role_of[@cast[role]] == role
+    proof if has(chains.refillable, role) {
+      masks.same_members(chains.refillable, chains.refillable | only(role))
+    } else {
+      masks.adding_makes_one_more(chains.refillable, role)
+    }
+
+    cost_to_refill[role] = cost
+    chains.successor[role] = performer
+    chains.refillable |= only(role)
+    cheaper |= only(@cast[role])
+  }
+
+  cheaper
+}
+
 // Returns the filled roles that nobody idle knows.
 inline fn Casting.remote_roles(self) -> Roles {
+  claim every role in 0..64 { has(result, role) == @is_remote(role) }
+
   @company.roles.all() & ~@vacant & ~masks.union_of(@company.learned, @idle)
 }
 
@@ -248,25 +428,73 @@ inline fn Casting.proposal(self) -> Verdict {
 // which of them this casting did. Those are the vacant roles, the roles of everyone who knows one
 // of them, and so on. None of those people is idle, or the casting could be fuller.
 pub inline fn Casting.shortage(self) -> Shortage {
+  claim @is_least_sealed(result.roles)
+  claim result.available == hall.available(@company, @absent, result.roles)
+
   var roles = @vacant, available: Performers = 0, wave = @vacant
   while wave != 0 {
+    invariant is_within(@vacant, roles) and is_within(wave, roles) and @is_in_every_sealed(roles)
+    invariant every performer in 0..64 {
+      if has(available, performer) {
+        has(hall.available(@company, @absent, roles), performer) and has(roles, @role_of[performer])
+      }
+    }
+
+    invariant every role in 0..64 {
+      every performer in 0..64 {
+        if has(roles, role) and not has(wave, role) and @has_able(performer, role) {
+          has(available, performer)
+        }
+      }
+    }
+
     found = @company.knowers_of(wave) & ~@absent & ~available
     available |= found
     wave = 0
-    for performer in members(found) { wave |= only(@role_of[performer]) }
+    prove @is_in_every_sealed(roles) and every performer in 0..64 {
+      if has(found, performer) { has(hall.available(@company, @absent, roles), performer) }
+    }
+
+    for performer in members(found) {
+      invariant is_within(_rest.remaining, found) and @is_in_every_sealed(wave)
+      invariant every done in 0..64 {
+        if has(found, done) and not has(_rest.remaining, done) { has(wave, @role_of[done]) }
+      }
+
+      wave |= only(@role_of[performer])
+    }
+
     roles |= wave
   }
 
+  prove is_within(roles, @sealed)
+  proof masks.same_members(available, hall.available(@company, @absent, roles))
   Shortage { roles, available }
 }
 
 // Returns everyone who can drop out without leaving another role vacant.
 pub inline fn Casting.spare(self) -> Performers {
+  claim @has_spare(result)
+
   var stuck = @remote_roles(), spare = @company.performers.all() & ~@absent
-  for role in members(stuck) { spare = without(spare, @cast[role]) }
+  for role in members(stuck) {
+    invariant is_within(_rest.remaining, stuck) and @is_all_but(spare, stuck & ~_rest.remaining)
+
+    spare = without(spare, @cast[role])
+  }
 
   var pending = stuck
   while pending != 0 {
+    invariant is_within(pending, stuck) and is_within(stuck, @company.roles.all() & ~@vacant)
+    invariant @is_all_but(spare, stuck) and is_within(@stuck_roles(), stuck | @vacant)
+    invariant every role in 0..64 {
+      every performer in 0..64 {
+        if has(stuck, role) and not has(pending, role) and @has_able(performer, role) {
+          not has(spare, performer)
+        }
+      }
+    }
+
     role = masks.pop(edit pending)
     if @company.knowers[role] & spare == 0 { continue }
 
@@ -275,6 +503,7 @@ pub inline fn Casting.spare(self) -> Performers {
     pending |= @company.learned[@cast[role]] & stuck
   }
 
+  prove is_within(@vacant, @stuck_roles()) and @seals(stuck | @vacant)
   spare
 }
 

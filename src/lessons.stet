@@ -58,8 +58,12 @@ simd fn score(
   spare: Performers,
   lasts: Performers,
 ) {
+  proved require casting.is_canceled_by(lasts)
+
   if casting.vacant == 0 {
     for last in members(lasts) {
+      invariant masks.is_within(_rest.remaining, lasts)
+
       short_roles = casting.vacating(last).shortage().roles
       for role in members(short_roles) { by_role[role].increment(spare) }
     }
@@ -67,6 +71,8 @@ simd fn score(
     short_roles = casting.shortage().roles
     var chains = Chains.new()
     for last in members(lasts & spare) {
+      invariant masks.is_within(_rest.remaining, lasts) and casting.can_use(chains)
+
       pupils = casting.dropping(last, edit chains).spare()
       for role in members(short_roles) { by_role[role].increment(pupils) }
     }

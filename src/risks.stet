@@ -35,8 +35,12 @@ pub fn survey(company: Company, up_to: AbsenceSize) -> Risks {
 // Each of `lasts` would cancel the show by dropping out of the casting. Returns how many of those
 // sets are dangerous.
 simd fn Risks.add_dangers(edit self, casting: Casting, lasts: Performers) -> Int {
+  proved require casting.vacant == 0 and casting.is_canceled_by(lasts)
+
   var count = 0
   for last in masks.members(lasts) {
+    invariant masks.is_within(_rest.remaining, lasts)
+
     repaired = casting.vacating(last)
     if repaired.verdict() is :canceled(shortage)
         and is_dangerous(casting.company, repaired.absent, shortage) {
