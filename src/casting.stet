@@ -109,6 +109,19 @@ pub spec fn Casting.is_canceled_by(self, people: Performers) -> Bool {
   }
 }
 
+pub spec fn Casting.has_every_canceling_pair(self, people: Performers) -> Bool {
+  every a: Performer {
+    every b: Performer {
+      if @has_present(a)
+          and @has_present(b)
+          and a != b
+          and not can_go_on(@company, @absent | only(a) | only(b)) {
+        has(people, a) and has(people, b)
+      }
+    }
+  }
+}
+
 pub spec fn Casting.has_spare(self, spare: Performers) -> Bool {
   every performer in 0..64 { has(spare, performer) == @can_spare(performer) }
 }
@@ -514,20 +527,40 @@ pub inline fn Casting.spare(self) -> Performers {
 // theorem there are, unless some one person is on every chain to either. So this finds each
 // performer's bottlenecks: the people who are on every chain to them, including themselves.
 pub inline fn Casting.exposed(self) -> Performers {
+  claim @has_every_canceling_pair(result)
+
   everyone = u64.max_value()
   if @vacant != 0 or @idle.count_ones() < 2 { return everyone }
   doubtful = @doubtful_roles()
+  proof if doubtful == 0 { exposing_is_enough(self, 0, doubtful) }
   if doubtful == 0 { return 0 }
 
   var bottlenecks = each_alone
-  for role in members(doubtful) { bottlenecks[@cast[role]] = everyone }
+  for role in members(doubtful) {
+    invariant every performer in 0..64 { has(bottlenecks[performer], performer) }
+    invariant every done in 0..64 {
+      if has(doubtful, done) and not has(_rest.remaining, done) {
+        bottlenecks[@cast[done]] == everyone
+      }
+    }
+
+    bottlenecks[@cast[role]] = everyone
+  }
 
   var pending = doubtful
   while pending != 0 {
+    invariant is_within(pending, doubtful) and @has_bottlenecks(bottlenecks)
+
     role = masks.pop(edit pending)
     holder = @cast[role]
     var shared = everyone
     for cover in members(without(@company.knowers[role] & ~@absent, holder)) {
+      invariant is_within(_rest.remaining, @company.knowers[role] & ~@absent)
+      invariant every bottleneck in 0..64 {
+        if @is_behind(role, bottleneck) { has(shared, bottleneck) }
+      }
+
+      proof bottlenecks_pass_back(self, role, cover)
       shared &= bottlenecks[cover]
       if shared == 0 { break }
     }
@@ -539,26 +572,73 @@ pub inline fn Casting.exposed(self) -> Performers {
 
   var exposed: Performers = 0
   for role in members(doubtful) {
+    invariant is_within(_rest.remaining, doubtful)
+      and @exposes(exposed, doubtful & ~_rest.remaining)
+
+    prove @is_busy(@cast[role]) and @role_of[@cast[role]] == role
     found = bottlenecks[@cast[role]]
+    prove has(found, @cast[role]) and every bottleneck in 0..64 {
+      if @is_behind(role, bottleneck) { has(found, bottleneck) }
+    }
+
+    prove @exposes(if found == only(@cast[role]) { 0 } else { found }, only(role))
     exposed |= if found == only(@cast[role]) { 0 } else { found }
   }
 
+  proof exposing_is_enough(self, exposed, doubtful)
   exposed
 }
 
 // Quickly rules out most of the roles whose performers have no bottleneck but themselves: those
 // that two idle people know, and then those that two of the people already ruled out know.
 inline fn Casting.doubtful_roles(self) -> Roles {
+  proved require @vacant == 0
+  claim are_roles(@company, result) and @has_all_that_are_behind(result)
+
   var once: Roles = 0, twice: Roles = 0
   for performer in members(@idle) {
+    invariant is_within(_rest.remaining, @idle)
+    invariant every role in 0..64 {
+      every bottleneck in 0..64 {
+        if @is_behind(role, bottleneck) and has(once, role) {
+          has(@idle, bottleneck) and not has(_rest.remaining, bottleneck)
+        }
+      }
+    }
+
+    invariant @has_all_that_are_behind(~twice)
+
+    prove every role in 0..64 {
+      if has(@company.learned[performer], role) {
+        every bottleneck in 0..64 {
+          if @is_behind(role, bottleneck) { performer == bottleneck }
+        }
+      }
+    } by {
+      bottlenecks_pass_back(self, Role(role), performer)
+    }
+
     twice |= once & @company.learned[performer]
     once |= @company.learned[performer]
   }
 
   suspects = @company.roles.all() & ~twice
   var safe = ~@absent, doubtful: Roles = 0
-  for role in members(suspects) { safe = without(safe, @cast[role]) }
   for role in members(suspects) {
+    invariant is_within(safe, ~@absent)
+    invariant every done in 0..64 {
+      if has(suspects, done) and not has(_rest.remaining, done) { not has(safe, @cast[done]) }
+    }
+
+    safe = without(safe, @cast[role])
+  }
+
+  prove @has_all_that_are_behind(suspects)
+  for role in members(suspects) {
+    invariant is_within(_rest.remaining, suspects) and is_within(doubtful, suspects)
+    invariant @has_all_that_are_behind(doubtful | _rest.remaining)
+
+    proof only_the_bottleneck_is_safe(self, suspects, safe, role)
     doubtful |= u64((@company.knowers[role] & safe).count_ones() < 2) << role
   }
 

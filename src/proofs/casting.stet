@@ -205,3 +205,321 @@ spec fn Casting.has_offered(
       }
   }
 }
+
+// Counting. These tie a casting to Hall's theorem.
+
+spec fn Casting.holders(self, roles: Roles) -> Performers {
+  opaque
+
+  claim every performer in 0..64 {
+    has(result, performer) == (@is_busy(performer) and has(roles, @role_of[performer]))
+  }
+
+  masks.set_of(
+    performer => 0 <= performer < 64 and @is_busy(performer) and has(roles, @role_of[performer])
+  )
+}
+
+// Those who could play one of the roles, and aren't playing any of them.
+spec fn Casting.outsiders(self, roles: Roles) -> Performers {
+  opaque
+
+  claim every performer in 0..64 {
+    has(result, performer)
+      == (has(hall.available(@company, @absent, roles), performer)
+        and not has(@holders(roles), performer))
+  }
+
+  hall.available(@company, @absent, roles) & ~@holders(roles)
+}
+
+proof fn each_filled_role_has_a_holder(casting: Casting, roles: Roles) {
+  require are_roles(casting.company, roles)
+  require every role in 0..64 {
+    if has(roles, role) { not has(casting.vacant, role) }
+  }
+
+  claim casting.holders(roles).count_ones() == roles.count_ones()
+  decreases roles.count_ones()
+
+  if roles == 0 {
+    masks.same_members(casting.holders(roles), 0)
+  } else {
+    role = masks.lowest(roles)
+    holder = casting.cast[role]
+    masks.removing_leaves_one_fewer(roles, role)
+    each_filled_role_has_a_holder(casting, without(roles, role))
+    masks.removing_leaves_one_fewer(casting.holders(roles), holder)
+    masks.same_members(
+      without(casting.holders(roles), holder),
+      casting.holders(without(roles, role)),
+    )
+  }
+}
+
+proof fn deficit_is_vacancies_less_outsiders(casting: Casting, roles: Roles) {
+  require are_roles(casting.company, roles)
+  claim deficit(casting.company, casting.absent, roles)
+    == (roles & casting.vacant).count_ones() - casting.outsiders(roles).count_ones()
+
+  filled = roles & ~casting.vacant
+  everyone = hall.available(casting.company, casting.absent, roles)
+  masks.parts_add_up(roles, filled, roles & casting.vacant)
+  each_filled_role_has_a_holder(casting, filled)
+  masks.same_members(casting.holders(roles), casting.holders(filled))
+  prove is_within(casting.holders(roles), everyone)
+  masks.parts_add_up(everyone, casting.holders(roles), casting.outsiders(roles))
+}
+
+// No roles are short of more people than there are vacancies, and those that are that short are
+// the sealed sets that have every vacancy.
+proof fn the_worst_roles_are_sealed(casting: Casting, roles: Roles) {
+  spec short_by = deficit(casting.company, casting.absent, roles)
+
+  require are_roles(casting.company, roles)
+
+  claim short_by <= casting.vacant.count_ones()
+  claim (short_by == casting.vacant.count_ones())
+    == (casting.seals(roles) and is_within(casting.vacant, roles))
+
+  deficit_is_vacancies_less_outsiders(casting, roles)
+  masks.a_part_is_no_larger(roles & casting.vacant, casting.vacant)
+  masks.empty_has_none(casting.outsiders(roles))
+  if is_within(casting.vacant, roles) { masks.same_members(roles & casting.vacant, casting.vacant) }
+  if casting.seals(roles) { masks.same_members(casting.outsiders(roles), 0) }
+  if casting.outsiders(roles) == 0 {
+    prove every performer in 0..64 { not has(casting.outsiders(roles), performer) }
+    prove casting.seals(roles)
+  }
+}
+
+// A role is vacant only if no cast at all could perform the show.
+pub proof fn only_a_full_casting_goes_on(casting: Casting) {
+  claim can_go_on(casting.company, casting.absent) == (casting.vacant == 0)
+
+  if casting.vacant == 0 {
+    a_full_casting_is_a_cover(casting)
+  } else {
+    the_worst_roles_are_sealed(casting, casting.sealed)
+    masks.empty_has_none(casting.vacant)
+    hall.a_deficit_cancels(casting.company, casting.absent, casting.sealed)
+  }
+}
+
+// Those who can't be spared are the people of the largest set of roles that's at its worst.
+proof fn the_stuck_roles_are_the_worst(casting: Casting) {
+  spec stuck = casting.stuck_roles()
+  claim are_roles(casting.company, stuck)
+  claim deficit(casting.company, casting.absent, stuck) == casting.vacant.count_ones()
+  claim every performer in 0..64 {
+    has(hall.available(casting.company, casting.absent, stuck), performer)
+      == (casting.has_present(performer) and not casting.can_spare(performer))
+  }
+
+  the_worst_roles_are_sealed(casting, stuck)
+}
+
+proof fn the_worst_roles_spare_nobody(casting: Casting, roles: Roles) {
+  require are_roles(casting.company, roles)
+  claim deficit(casting.company, casting.absent, roles) <= casting.vacant.count_ones()
+  claim if deficit(casting.company, casting.absent, roles) == casting.vacant.count_ones() {
+    is_within(roles, casting.stuck_roles()) and every performer in 0..64 {
+      if has(hall.available(casting.company, casting.absent, roles), performer) {
+        not casting.can_spare(performer)
+      }
+    }
+  }
+
+  the_worst_roles_are_sealed(casting, roles)
+}
+
+// The show survives one more absence exactly when it goes on now, and that person can be spared.
+pub proof fn one_more_goes_on_if_spare(casting: Casting, last: Performer) {
+  spec absent = casting.absent | only(last)
+
+  require casting.has_present(last)
+
+  claim can_go_on(casting.company, absent) == (casting.vacant == 0 and casting.can_spare(last))
+
+  masks.empty_has_none(casting.vacant)
+  if casting.vacant != 0 or not casting.can_spare(last) {
+    the_stuck_roles_are_the_worst(casting)
+    hall.one_more_absence(casting.company, casting.absent, last, casting.stuck_roles())
+    hall.a_deficit_cancels(casting.company, absent, casting.stuck_roles())
+  } else if not can_go_on(casting.company, absent) {
+    roles = hall.culprits(casting.company, absent)
+    hall.one_more_absence(casting.company, casting.absent, last, roles)
+    the_worst_roles_spare_nobody(casting, roles)
+  }
+}
+
+// Bottlenecks.
+
+// The roles would be sealed, but for one person.
+spec fn Casting.seals_but_for(self, roles: Roles, bottleneck: Int) -> Bool {
+  are_roles(@company, roles) and every role in 0..64 {
+    every performer in 0..64 {
+      if has(roles, role) and @has_able(performer, role) and performer != bottleneck {
+        not has(@idle, performer) and has(roles, @role_of[performer])
+      }
+    }
+  }
+}
+
+spec fn Casting.is_behind(self, role: Int, bottleneck: Int) -> Bool {
+  opaque
+
+  claim if result { 0 <= role < @company.roles.count() }
+
+  any roles: Roles { has(roles, role) and @seals_but_for(roles, bottleneck) }
+}
+
+// A role is behind a bottleneck only if the roles of everyone else who knows it are.
+proof fn bottlenecks_pass_back(casting: Casting, role: Role, cover: Performer) {
+  require has(casting.company.knowers[role], cover), not has(casting.absent, cover)
+  claim every bottleneck in 0..64 {
+    if casting.is_behind(role, bottleneck) { casting.has_bottleneck(cover, bottleneck) }
+  }
+
+  prove has(casting.company.learned[cover], role)
+}
+
+spec fn Casting.has_all_that_are_behind(self, roles: Roles) -> Bool {
+  every role in 0..64 {
+    every bottleneck in 0..64 {
+      if @is_behind(role, bottleneck) { has(roles, role) }
+    }
+  }
+}
+
+proof fn only_the_bottleneck_is_safe(
+  casting: Casting,
+  suspects: Roles,
+  safe: Performers,
+  role: Role,
+) {
+  spec covers = casting.company.knowers[role] & safe
+
+  require casting.has_all_that_are_behind(suspects), is_within(safe, ~casting.absent)
+  require every other in 0..64 {
+    if has(suspects, other) { not has(safe, casting.cast[other]) }
+  }
+
+  claim every bottleneck in 0..64 {
+    if casting.is_behind(role, bottleneck) { covers.count_ones() < 2 }
+  } by {
+    prove every cover in 0..64 {
+      if has(covers, cover) { cover == bottleneck }
+    } by {
+      bottlenecks_pass_back(casting, role, Performer(cover))
+    }
+
+    masks.a_part_is_no_larger(covers, only(Performer(bottleneck)))
+    masks.adding_makes_one_more(0, Performer(bottleneck))
+  }
+}
+
+// Each set has the performer themselves, and at least their real bottlenecks.
+spec fn Casting.has_bottlenecks(self, sets: [Performers; capacity]) -> Bool {
+  every performer in 0..64 {
+    every bottleneck in 0..64 {
+      if @has_bottleneck(performer, bottleneck) { has(sets[performer], bottleneck) }
+    }
+  }
+}
+
+spec fn Casting.has_bottleneck(self, performer: Int, bottleneck: Int) -> Bool {
+  performer == bottleneck or (@is_busy(performer) and @is_behind(@role_of[performer], bottleneck))
+}
+
+// The set has the holder of each of the roles that's behind someone else, and that person too.
+spec fn Casting.exposes(self, exposed: Performers, roles: Roles) -> Bool {
+  every role in 0..64 {
+    every bottleneck in 0..64 {
+      if has(roles, role) and @is_behind(role, bottleneck) and @cast[role] != bottleneck {
+        has(exposed, @cast[role]) and has(exposed, bottleneck)
+      }
+    }
+  }
+}
+
+proof fn exposing_is_enough(casting: Casting, exposed: Performers, doubtful: Roles) {
+  require casting.vacant == 0,
+    casting.has_all_that_are_behind(doubtful),
+    casting.exposes(exposed, doubtful)
+  claim casting.has_every_canceling_pair(exposed)
+
+  prove every a: Performer {
+    every b: Performer {
+      if casting.has_present(a)
+          and casting.has_present(b)
+          and a != b
+          and not can_go_on(casting.company, casting.absent | only(a) | only(b)) {
+        has(exposed, a) and has(exposed, b)
+      }
+    }
+  } by {
+    a_canceling_pair_is_exposed(casting, exposed, a, b)
+  }
+}
+
+// If two absences cancel the show, then the roles that they leave short had at most one outsider.
+proof fn a_canceling_pair_is_exposed(
+  casting: Casting,
+  exposed: Performers,
+  a: Performer,
+  b: Performer,
+) {
+  spec absent = casting.absent | only(a) | only(b)
+
+  require casting.vacant == 0, casting.exposes(exposed, u64.max_value())
+  require casting.has_present(a), casting.has_present(b), a != b
+  require not can_go_on(casting.company, absent)
+
+  claim has(exposed, a) and has(exposed, b)
+
+  roles = hall.culprits(casting.company, absent)
+  outsiders = casting.outsiders(roles)
+  hall.one_more_absence(casting.company, casting.absent, a, roles)
+  hall.one_more_absence(casting.company, casting.absent | only(a), b, roles)
+  deficit_is_vacancies_less_outsiders(casting, roles)
+  masks.empty_has_none(outsiders)
+  prove (roles & casting.vacant).count_ones() == 0
+  if outsiders == 0 {
+    prove every performer in 0..64 { not has(outsiders, performer) }
+    holders_are_exposed(casting, exposed, roles, a)
+    holders_are_exposed(casting, exposed, roles, b)
+    prove has(casting.holders(roles), a) or has(casting.holders(roles), b)
+  } else {
+    outsider = masks.lowest(outsiders)
+    masks.removing_leaves_one_fewer(outsiders, outsider)
+    masks.empty_has_none(without(outsiders, outsider))
+    prove every performer in 0..64 { not has(without(outsiders, outsider), performer) }
+    holders_are_exposed(casting, exposed, roles, outsider)
+    prove has(casting.holders(roles), a) or a == outsider
+    prove has(casting.holders(roles), b) or b == outsider
+  }
+}
+
+proof fn holders_are_exposed(
+  casting: Casting,
+  exposed: Performers,
+  roles: Roles,
+  bottleneck: Performer,
+) {
+  require casting.exposes(exposed, u64.max_value()), are_roles(casting.company, roles)
+  require every other in 0..64 {
+    if has(casting.outsiders(roles), other) { other == bottleneck }
+  }
+
+  claim every holder in 0..64 {
+    if has(casting.holders(roles), holder) and holder != bottleneck {
+      has(exposed, holder) and has(exposed, bottleneck)
+    }
+  }
+
+  prove casting.seals_but_for(roles, bottleneck)
+  prove every role in 0..64 {
+    if has(roles, role) { casting.is_behind(role, bottleneck) }
+  }
+}
