@@ -23,18 +23,27 @@ test "64 performers have 2,016 pairs" {
   expect pairs.size == 2016 and pairs.keys().all(pair => pair.count_ones() == 2)
 }
 
+type Recorder { company: Company, found: List<Performers> = [] }
+
+Recorder is Tracker {
+  spec fn company(self) -> Company { @company }
+  spec fn sets(self) -> [Performers] { @found }
+
+  fn add_group(edit self, casting: Casting, _spare: Performers, lasts: Performers) {
+    for last in masks.members(lasts) { @found.push(casting.absent | only(last)) }
+  }
+}
+
 fn expect_plain_canceling(company: Company, size: AbsenceSize) {
-  var expected = List<Performers>(), found = List<Performers>(), sets = 0
+  var expected = List<Performers>(), sets = 0
   each_absence(company, size, repaired => {
     sets += 1
     if repaired.vacant != 0 { expected.push(repaired.absent) }
   })
 
-  each_canceling(company, size, (casting, _, lasts) => {
-    for last in masks.members(lasts) { found.push(casting.absent | masks.only(last)) }
-  })
-
-  expect found == expected and set_count(company.performers.count(), size) == sets
+  var recorder = Recorder { company }
+  find_canceling(company, size, edit recorder)
+  expect recorder.found == expected and set_count(company.performers.count(), size) == sets
 }
 
 test "the canceling sets are those that repairing every set finds" (seed: u64, size: AbsenceSize) {

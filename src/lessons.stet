@@ -4,7 +4,7 @@
 // one vacant. It does so exactly when the role is one of those that are short, and the pupil is
 // someone whom the other roles can spare. So one pass over the absences scores every lesson.
 import unicode
-import ./absences { AbsenceSize }
+import ./absences { AbsenceSize, Tracker, canceling }
 import ./casting { Casting, Chains }
 import ./company { Company, Performer, Performers, Role }
 import ./counters { Counters }
@@ -25,14 +25,12 @@ pub fn advise(company: Company, up_to: AbsenceSize) -> Advice {
   var best_pupils = [company.performers.all(); capacity], saves = List.filled(capacity, List<Int>())
   var is_ever_canceled = false
   for size in 1..=up_to {
-    var by_role = [Counters.new(); capacity]
-    absences.each_canceling(company, size, (casting, spare, lasts) => {
-      is_ever_canceled = true
-      if spare != 0 { score(edit by_role, casting, spare, lasts) }
-    })
+    var scores = Scores { by_role: [Counters.new(); capacity], company: proof_only(company) }
+    absences.find_canceling(company, size, edit scores)
+    if scores.is_ever_canceled { is_ever_canceled = true }
 
     for role in members(company.roles.all()) {
-      (most, pupils) = by_role[role].highest(best_pupils[role])
+      (most, pupils) = scores.by_role[role].highest(best_pupils[role])
       saves[role].push(most)
       best_pupils[role] = pupils
     }
@@ -49,6 +47,25 @@ pub fn advise(company: Company, up_to: AbsenceSize) -> Advice {
 
   lessons.sort_by(lesson => rank(company, lesson))
   Advice { lessons, is_ever_canceled }
+}
+
+// What each lesson saves, of the sets of one size.
+type Scores {
+  by_role: [Counters; capacity],
+  is_ever_canceled: Bool = false,
+  company: ProofOnly<Company>,
+  sets: ProofOnly<List<Performers>> = proof_only([]),
+}
+
+Scores is Tracker {
+  spec fn company(self) -> Company { @company }
+  spec fn sets(self) -> [Performers] { @sets }
+
+  inline fn add_group(edit self, casting: Casting, spare: Performers, lasts: Performers) {
+    if spare != 0 { score(edit @by_role, casting, spare, lasts) }
+    @is_ever_canceled = true
+    @sets = proof_only(@sets + canceling(casting.company, casting.absent, lasts, 1))
+  }
 }
 
 // Credits the lessons that would save the show when any one of `lasts` drops out of the casting.

@@ -40,16 +40,13 @@ pub inline fn after(index: Index) -> Mask {
 // Removes a set's lowest member, and returns it.
 pub inline fn pop(edit mask: Mask) -> Index {
   require mask != 0
-  claim has(old mask, result) by bits
-  claim every index in 0..64 {
-    if has(old mask, index) { result <= index }
-  } by bits
+  claim result == lowest(old mask)
 
   claim mask == without(old mask, result) by bits
 
-  lowest = Index(mask.trailing_zeros())
+  index = Index(mask.trailing_zeros())
   mask &= mask - 1
-  lowest
+  index
 }
 
 // Lists a set's members, lowest first.
@@ -92,11 +89,23 @@ pub spec fn is_within(part: Mask, whole: Mask) -> Bool {
   }
 }
 
+// The part has the whole's highest members, as what's left of a loop over them does.
+pub spec fn is_tail(part: Mask, whole: Mask) -> Bool {
+  is_within(part, whole) and every a in 0..64 {
+    every b in a..64 {
+      if has(part, a) and has(whole, b) { has(part, b) }
+    }
+  }
+}
+
 pub spec fn lowest(mask: Mask) -> Index {
   opaque
 
   require mask != 0
   claim has(mask, result) by bits
+  claim every index in 0..64 {
+    if has(mask, index) { result <= index }
+  } by bits
 
   Index(mask.trailing_zeros())
 }

@@ -1,7 +1,7 @@
 // Finds the dangerous combinations: sets of absences that cancel the show, and that wouldn't if any
 // one of those people came in. Every other set that cancels the show contains one of them.
 import unicode
-import ./absences { AbsenceSize }
+import ./absences { AbsenceSize, Tracker, canceling, canceling_sets }
 import ./casting { Casting }
 import ./company { Company, Performers, Roles }
 import ./masks
@@ -9,32 +9,61 @@ import ./sheets
 import ./verdict { Shortage, is_complete }
 
 pub data Risks {
-  tallies: List<Tally>,                   // for one absence, two absences, and so on
-  dangers: Map<Roles, List<Performers>>,  // by the roles that they leave short, smallest first
+  tallies: List<Tally>,  // for one absence, two absences, and so on
+  dangers: Dangers,
 }
+
+type Dangers = Map<Roles, List<Performers>>  // by the roles that they leave short, smallest first
 
 pub data Tally { sets: Int = 0, canceling: Int = 0, dangerous: Int = 0 }
 
 pub fn survey(company: Company, up_to: AbsenceSize) -> Risks {
   proved require is_complete(company)
-
-  var risks = Risks { tallies: [], dangers: Map() }
-  for size in 1..=up_to {
-    var tally = Tally { sets: absences.set_count(company.performers.count(), size) }
-    absences.each_canceling(company, size, (casting, _, lasts) => {
-      tally.canceling += lasts.count_ones()
-      if casting.vacant == 0 { tally.dangerous += risks.add_dangers(casting, lasts) }
-    })
-
-    risks.tallies.push(tally)
+  claim result.tallies.size == up_to
+  claim every at, tally in result.tallies {
+    tally.canceling == canceling_sets(company, at + 1).size
   }
 
-  risks
+  var tallies = List<Tally>(), dangers: Dangers = Map()
+  for size in 1..=up_to {
+    invariant tallies.size == size - 1
+    invariant every at, tally in tallies { tally.canceling == canceling_sets(company, at + 1).size }
+
+    var found = Findings { dangers, company: proof_only(company) }
+    absences.find_canceling(company, size, edit found)
+    sets = absences.set_count(company.performers.count(), size)
+    tallies.push(Tally { sets, canceling: found.canceling, dangerous: found.dangerous })
+    dangers = take found.dangers
+  }
+
+  Risks { tallies, dangers }
+}
+
+// The counts for one size of absence, and the dangers of that size and less.
+type Findings {
+  dangers: Dangers,
+  canceling: Int = 0,
+  dangerous: Int = 0,
+  company: ProofOnly<Company>,
+  sets: ProofOnly<List<Performers>> = proof_only([]),
+}
+  claim @canceling == @sets.size
+
+Findings is Tracker {
+  spec fn company(self) -> Company { @company }
+  spec fn sets(self) -> [Performers] { @sets }
+
+  inline fn add_group(edit self, casting: Casting, _spare: Performers, lasts: Performers) {
+    proof absences.each_last_makes_a_set(casting, lasts)
+    if casting.vacant == 0 { @dangerous += add_dangers(edit @dangers, casting, lasts) }
+    @canceling += lasts.count_ones()
+    @sets = proof_only(@sets + canceling(casting.company, casting.absent, lasts, 1))
+  }
 }
 
 // Each of `lasts` would cancel the show by dropping out of the casting. Returns how many of those
 // sets are dangerous.
-simd fn Risks.add_dangers(edit self, casting: Casting, lasts: Performers) -> Int {
+simd fn add_dangers(edit dangers: Dangers, casting: Casting, lasts: Performers) -> Int {
   proved require casting.vacant == 0 and casting.is_canceled_by(lasts)
 
   var count = 0
@@ -44,7 +73,7 @@ simd fn Risks.add_dangers(edit self, casting: Casting, lasts: Performers) -> Int
     repaired = casting.vacating(last)
     if repaired.verdict() is :canceled(shortage)
         and is_dangerous(casting.company, repaired.absent, shortage) {
-      @dangers.get_or_insert(shortage.roles, []).push(repaired.absent)
+      dangers.get_or_insert(shortage.roles, []).push(repaired.absent)
       count += 1
     }
   }

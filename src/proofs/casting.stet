@@ -334,22 +334,22 @@ proof fn the_worst_roles_spare_nobody(casting: Casting, roles: Roles) {
 }
 
 // The show survives one more absence exactly when it goes on now, and that person can be spared.
-pub proof fn one_more_goes_on_if_spare(casting: Casting, last: Performer) {
-  spec absent = casting.absent | only(last)
+pub proof fn Casting.one_more_goes_on_if_spare(self, last: Performer) {
+  spec absent = @absent | only(last)
 
-  require casting.has_present(last)
+  require @has_present(last)
 
-  claim can_go_on(casting.company, absent) == (casting.vacant == 0 and casting.can_spare(last))
+  claim can_go_on(@company, absent) == (@vacant == 0 and @can_spare(last))
 
-  masks.empty_has_none(casting.vacant)
-  if casting.vacant != 0 or not casting.can_spare(last) {
-    the_stuck_roles_are_the_worst(casting)
-    hall.one_more_absence(casting.company, casting.absent, last, casting.stuck_roles())
-    hall.a_deficit_cancels(casting.company, absent, casting.stuck_roles())
-  } else if not can_go_on(casting.company, absent) {
-    roles = hall.culprits(casting.company, absent)
-    hall.one_more_absence(casting.company, casting.absent, last, roles)
-    the_worst_roles_spare_nobody(casting, roles)
+  masks.empty_has_none(@vacant)
+  if @vacant != 0 or not @can_spare(last) {
+    the_stuck_roles_are_the_worst(self)
+    hall.one_more_absence(@company, @absent, last, @stuck_roles())
+    hall.a_deficit_cancels(@company, absent, @stuck_roles())
+  } else if not can_go_on(@company, absent) {
+    roles = hall.culprits(@company, absent)
+    hall.one_more_absence(@company, @absent, last, roles)
+    the_worst_roles_spare_nobody(self, roles)
   }
 }
 
