@@ -122,6 +122,19 @@ pub spec fn Casting.has_every_canceling_pair(self, people: Performers) -> Bool {
   }
 }
 
+// The shortage is the smallest set of roles that's short of as many people as there are vacancies.
+pub spec fn Casting.has_shortage(self, shortage: Shortage) -> Bool {
+  @is_at_its_worst(shortage.roles)
+    and (every roles: Roles {
+      if @is_at_its_worst(roles) { is_within(shortage.roles, roles) }
+    })
+    and shortage.available == hall.available(@company, @absent, shortage.roles)
+}
+
+pub spec fn Casting.is_at_its_worst(self, roles: Roles) -> Bool {
+  are_roles(@company, roles) and deficit(@company, @absent, roles) == @vacant.count_ones()
+}
+
 pub spec fn Casting.has_spare(self, spare: Performers) -> Bool {
   every performer in 0..64 { has(spare, performer) == @can_spare(performer) }
 }
@@ -317,7 +330,9 @@ pub inline fn Casting.vacating(self, performer: Performer) -> Casting {
   require not has(@idle, performer)
   proved require @has_present(performer) and not @can_spare(performer)
   claim identical(result.company, @company) and result.absent == @absent | only(performer)
+  claim result.vacant.count_ones() == @vacant.count_ones() + 1
 
+  proof masks.adding_makes_one_more(@vacant, @role_of[performer])
   Casting {
     ..self,
     absent: @absent | only(performer),
@@ -429,6 +444,10 @@ inline fn Casting.remote_roles(self) -> Roles {
 
 pub inline fn Casting.verdict(self) -> Verdict {
   claim verdict.is_right(@company, @absent, result)
+  claim match result {
+    :goes_on(cast) => @vacant == 0 and cast == @cast
+    :canceled(shortage) => @vacant != 0 and @has_shortage(shortage)
+  }
 
   verdict.checked(@company, @absent, @proposal())
 }
@@ -441,8 +460,7 @@ inline fn Casting.proposal(self) -> Verdict {
 // which of them this casting did. Those are the vacant roles, the roles of everyone who knows one
 // of them, and so on. None of those people is idle, or the casting could be fuller.
 pub inline fn Casting.shortage(self) -> Shortage {
-  claim @is_least_sealed(result.roles)
-  claim result.available == hall.available(@company, @absent, result.roles)
+  claim @has_shortage(result)
 
   var roles = @vacant, available: Performers = 0, wave = @vacant
   while wave != 0 {
@@ -481,6 +499,7 @@ pub inline fn Casting.shortage(self) -> Shortage {
   }
 
   prove is_within(roles, @sealed)
+  proof the_least_sealed_roles_are_short(self, roles)
   proof masks.same_members(available, hall.available(@company, @absent, roles))
   Shortage { roles, available }
 }

@@ -47,7 +47,14 @@ pub fn Company.set_usual_role(edit self, performer: Performer, role: Role) {
 }
 
 // Returns everyone who knows at least one of the roles.
-pub fn Company.knowers_of(self, roles: Roles) -> Performers { masks.union_of(@knowers, roles) }
+pub fn Company.knowers_of(self, roles: Roles) -> Performers {
+  claim every performer in 0..64 {
+    has(result, performer)
+      == any role in 0..64 { has(roles, role) and has(@learned[performer], role) }
+  }
+
+  masks.union_of(@knowers, roles)
+}
 
 // Returns the scenes that have at least one of the roles.
 pub fn Company.scenes_with(self, roles: Roles) -> Scenes { masks.union_of(@appearances, roles) }

@@ -293,16 +293,35 @@ proof fn the_worst_roles_are_sealed(casting: Casting, roles: Roles) {
   }
 }
 
-// A role is vacant only if no cast at all could perform the show.
-pub proof fn only_a_full_casting_goes_on(casting: Casting) {
-  claim can_go_on(casting.company, casting.absent) == (casting.vacant == 0)
+proof fn the_least_sealed_roles_are_short(casting: Casting, least: Roles) {
+  require casting.is_least_sealed(least)
+  claim casting.is_at_its_worst(least)
+  claim every roles: Roles {
+    if casting.is_at_its_worst(roles) { is_within(least, roles) }
+  } by {
+    the_worst_roles_are_sealed(casting, roles)
+  }
 
-  if casting.vacant == 0 {
-    a_full_casting_is_a_cover(casting)
+  the_worst_roles_are_sealed(casting, least)
+}
+
+pub proof fn Casting.has_no_worse_roles(self, roles: Roles) {
+  require are_roles(@company, roles)
+  claim deficit(@company, @absent, roles) <= @vacant.count_ones()
+
+  the_worst_roles_are_sealed(self, roles)
+}
+
+// A role is vacant only if no cast at all could perform the show.
+pub proof fn Casting.goes_on_if_full(self) {
+  claim can_go_on(@company, @absent) == (@vacant == 0)
+
+  if @vacant == 0 {
+    a_full_casting_is_a_cover(self)
   } else {
-    the_worst_roles_are_sealed(casting, casting.sealed)
-    masks.empty_has_none(casting.vacant)
-    hall.a_deficit_cancels(casting.company, casting.absent, casting.sealed)
+    the_worst_roles_are_sealed(self, @sealed)
+    masks.empty_has_none(@vacant)
+    hall.a_deficit_cancels(@company, @absent, @sealed)
   }
 }
 
