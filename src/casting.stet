@@ -7,8 +7,10 @@
 import ./company { Cast, Company, Performer, Performers, Role, Roles }
 import ./hall { are_roles, deficit }
 import ./masks { Index, capacity, has, is_within, members, only, without }
+import ./prices { Prices }
 import ./verdict {
-  Shortage, Verdict, can_go_on, can_play, is_complete, is_cover, is_present, recast,
+  has_fewest_moves, Shortage, Verdict, can_go_on, can_play, is_complete, is_cover, is_present,
+  recast,
 }
 
 part proofs/casting
@@ -22,12 +24,16 @@ pub type Casting {
   pub readonly absent: Performers,
   pub readonly vacant: Roles,
   sealed: ProofOnly<Roles>,
+  prices: ProofOnly<Prices>,
 }
   claim is_complete(@company) and is_within(@absent, @company.performers.all())
   claim is_matching(@company, @absent, @idle, @cast, @role_of, @vacant)
 
   // No chain leads to a vacant role, so no casting is fuller.
   claim is_within(@vacant, @sealed) and is_sealed(@company, @absent, @idle, @role_of, @sealed)
+
+  // No casting of the same roles moves fewer people.
+  claim @prices.support(@company, @absent, @idle, @cast, @vacant)
 
   claim every role in 0..64 {
     has(@changed, role) == (@cast[role] != @company.usual_cast[role])
@@ -154,6 +160,11 @@ pub spec fn Casting.can_use(self, chains: Chains) -> Bool {
 pub proof fn a_full_casting_is_a_cover(casting: Casting) {
   require casting.vacant == 0
   claim is_cover(casting.company, casting.absent, casting.cast)
+  claim has_fewest_moves(casting.company, casting.absent, casting.cast) by {
+    nothing_beats_the_prices(
+      casting.prices, casting.company, casting.absent, casting.idle, casting.cast, casting.role_of,
+    )
+  }
 }
 
 // The cheapest chains for the roles that nobody idle knows. Most repairs need no chain, so these
@@ -162,6 +173,7 @@ pub type Chains {
   is_searched: Bool = false,
   refillable: Roles = 0,            // the roles that a chain leads to
   successor: Cast = [0; capacity],  // who steps into each of those
+  costs: ProofOnly<Costs> = proof_only([0; capacity]),
 }
 
 type Costs = [u8; capacity]  // by role
@@ -173,8 +185,9 @@ pub fn cover(company: Company, absent: Performers) -> Verdict {
   proved require is_complete(company) and is_within(absent, company.performers.all())
   claim verdict.is_right(company, absent, result)
 
-  // Nobody is moved when nobody is absent.
+  // Nobody is moved when nobody is absent, and otherwise as few roles as possible change hands.
   claim if absent == 0 { result == :goes_on(company.usual_cast) }
+  claim if result is :goes_on(cast) { has_fewest_moves(company, absent, cast) }
 
   var casting = Casting.usual(company)
   for performer in members(absent) {
@@ -186,6 +199,7 @@ pub fn cover(company: Company, absent: Performers) -> Verdict {
     casting.drop_out(performer, edit chains)
   }
 
+  proof if casting.vacant == 0 { a_full_casting_is_a_cover(casting) }
   verdict.checked(company, absent, casting.proposal())
 }
 
@@ -223,6 +237,7 @@ pub fn Casting.usual(company: Company) -> Casting {
     absent: 0,
     vacant: 0,
     sealed: proof_only(0),
+    prices: proof_only(Prices { by_performer: [] }),
   }
 }
 
@@ -253,7 +268,9 @@ inline fn Casting.drop_out(edit self, performer: Performer, edit chains: Chains)
   var role = @role_of[performer]
   if @company.knowers[role] & @idle == 0 {
     if not chains.is_searched { chains = @search() }
-    @sealed = proof_only(@unreached(chains))
+    proof the_costs_make_new_prices(self, chains)
+    @sealed = proof_only(before.unreached(chains))
+    @prices = proof_only(before.prices_after(chains))
     if not has(chains.refillable, role) {
       @vacant |= only(role)
       @absent |= only(performer)
@@ -266,7 +283,11 @@ inline fn Casting.drop_out(edit self, performer: Performer, edit chains: Chains)
   }
 
   @absent |= only(performer)
+  spec first_role = role
+  proof if not before.is_remote(role) { a_volunteer_is_cheapest(before, role) }
   loop {
+    invariant before.is_remote(first_role) or role == first_role
+    invariant @prices.support(@company, @absent, @idle, @cast, @vacant | only(role))
     invariant @idle == before.idle and before.can_refill(chains, role)
     invariant is_matching(@company, @absent, @idle, @cast, @role_of, @vacant | only(role))
     invariant every other in 0..64 {
@@ -296,6 +317,7 @@ inline fn Casting.drop_out(edit self, performer: Performer, edit chains: Chains)
     prove can_play(@company, @absent, successor, role)
     prove has(@idle, successor)
       or (before.is_busy(successor) and before.can_refill(chains, before.role_of[successor]))
+    prove @prices.is_cheapest(@company, @absent, role, successor)
     role_left = @role_of[successor]
     proof stepping_in(@company, @absent, @idle, @cast, @role_of, @vacant, role, successor)
     @cast[role] = successor
@@ -316,12 +338,16 @@ pub inline fn Casting.stand_in(self, performer: Performer) -> (Role, Performer)?
   require not has(@idle, performer)
   proved require @has_present(performer)
   claim if result is some((role, stand_in)) {
-    is_cover(@company, @absent | only(performer), recast(@cast, role, stand_in))
+    role < @company.roles.count()
+      and stand_in != @company.usual_cast[role]
+      and is_cover(@company, @absent | only(performer), recast(@cast, role, stand_in))
+      and has_fewest_moves(@company, @absent | only(performer), recast(@cast, role, stand_in))
   }
 
   role = @role_of[performer]
   volunteers = @company.knowers[role] & @idle
   if volunteers == 0 or @vacant != 0 { return none }
+  proof a_stand_in_moves_the_fewest(self, performer, masks.lowest(volunteers))
   (role, Performer(volunteers.trailing_zeros()))
 }
 
@@ -367,13 +393,13 @@ simd fn Casting.search(self) -> Chains {
   var chains = Chains { is_searched: true }, wave = helpers & ~holders & ~@absent
   while wave != 0 {
     invariant @is_searching(remote, chains, cost_to_refill) and @has_reached(chains, wave)
-    invariant @is_settled(remote, chains, cost_to_refill, wave)
+    invariant @is_settled(chains, cost_to_refill, wave)
 
     var next_wave: Performers = 0
     for performer in members(wave) {
       invariant @is_searching(remote, chains, cost_to_refill)
       invariant @has_reached(chains, _rest.remaining | next_wave)
-      invariant @is_settled(remote, chains, cost_to_refill, _rest.remaining | next_wave)
+      invariant @is_settled(chains, cost_to_refill, _rest.remaining | next_wave)
 
       next_wave |= @offer(performer, remote, edit chains, edit cost_to_refill)
     }
@@ -381,6 +407,8 @@ simd fn Casting.search(self) -> Chains {
     wave = next_wave & helpers
   }
 
+  chains.costs = proof_only(cost_to_refill)
+  proof the_rest_is_sealed(self, chains)
   chains
 }
 
@@ -398,10 +426,11 @@ inline fn Casting.offer(
   claim is_within(old chains.refillable, chains.refillable) and @has_reached(chains, result)
   claim @has_offered(performer, remote, old cost_to_refill, cost_to_refill, result)
 
+  proof no_chain_is_sealed(self, chains, performer)
+  proof freeing_costs_the_price(self, chains, cost_to_refill, performer)
   own_role = @role_of[performer]
   cost_to_free = cost_to_refill[own_role] - u8(has(@changed, own_role))
   var cheaper: Performers = 0
-  proof no_chain_is_sealed(self, chains, performer)
   for role in members(@company.learned[performer] & remote) {
     invariant is_within(_rest.remaining, @company.learned[performer] & remote)
     invariant @is_searching(remote, chains, cost_to_refill)
@@ -418,6 +447,7 @@ inline fn Casting.offer(
     cost = cost_to_free + u8(performer != @company.usual_cast[role])
     if cost >= cost_to_refill[role] { continue }
 
+    prove cost >= @prices.cost(@company, role, @cast[role])
     prove @has_able(performer, role) and not has(@sealed, role)
     prove @is_busy(@cast[role]) and @role_of[@cast[role]] == role
     proof if has(chains.refillable, role) {

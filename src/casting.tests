@@ -3,7 +3,7 @@ import ./company_file
 import ./model { Troupe, mask_of }
 import ./plain
 
-fn moves(company: Company, cast: Cast) -> Int {
+fn move_count(company: Company, cast: Cast) -> Int {
   members(company.roles.all()).filter(role => cast[role] != company.usual_cast[role]).size
 }
 
@@ -18,7 +18,7 @@ test "in a small company, any absence gets the model's fewest moves or its short
   for size in 0..=troupe.learned.size {
     for absent in troupe.absences(size) {
       match cover(company, mask_of(absent)) {
-        :goes_on(cast) => expect troupe.fewest_moves(absent) == moves(company, cast)
+        :goes_on(cast) => expect troupe.fewest_moves(absent) == move_count(company, cast)
         :canceled(shortage) => {
           expect troupe.fewest_moves(absent) is none
           expect shortage == model_shortage(troupe, absent)
@@ -91,7 +91,7 @@ test "a chain can run through all 64 performers" {
   for n in 1..63 { text.add("performer p{n}: *r{n}, r{n - 1}\n") }
   for n in 0..63 { text.add("role r{n}\n") }
   company = company_file.parse(text + "performer swing: r62")
-  expect cover(company, only(0)) is :goes_on(cast) and moves(company, cast) == 63
+  expect cover(company, only(0)) is :goes_on(cast) and move_count(company, cast) == 63
   expect cover(company, only(0) | only(63))
     == :canceled(Shortage { roles: masks.first(63), available: masks.first(63) - 1 })
   expect cover(company, masks.first(64))

@@ -71,6 +71,27 @@ pub spec fn is_right(company: Company, absent: Performers, verdict: Verdict) -> 
   }
 }
 
+// No cast that could perform the show takes fewer roles from their usual performers.
+pub spec fn has_fewest_moves(company: Company, absent: Performers, cast: Cast) -> Bool {
+  opaque
+
+  every other: Cast {
+    if is_cover(company, absent, other) { moves(company, cast) <= moves(company, other) }
+  }
+}
+
+pub spec fn moves(company: Company, cast: Cast) -> Int {
+  moves_among(company, cast, company.roles.count())
+}
+
+// How many of the first `count` roles change hands.
+pub spec fn moves_among(company: Company, cast: Cast, count: Int) -> Int {
+  require 0 <= count <= 64
+
+  if count == 0 { return 0 }
+  moves_among(company, cast, count - 1) + Int(cast[count - 1] != company.usual_cast[count - 1])
+}
+
 // Some cast could perform the show.
 pub spec fn can_go_on(company: Company, absent: Performers) -> Bool {
   opaque

@@ -127,7 +127,10 @@ proof fn no_chain_is_sealed(casting: Casting, chains: Chains, performer: Perform
 }
 
 spec fn Casting.has_chains(self, chains: Chains) -> Bool {
-  @has_links(chains) and @seals(@unreached(chains))
+  @has_links(chains)
+    and @seals(@unreached(chains))
+    and @has_costs(chains, chains.costs)
+    and @is_settled(chains, chains.costs, 0)
 }
 
 spec fn Casting.is_set_up(
@@ -150,18 +153,25 @@ spec fn Casting.is_set_up(
     }
 }
 
-// No chain is longer than the number of roles that have been reached, so no cost overflows.
 spec fn Casting.is_searching(self, remote: Roles, chains: Chains, costs: Costs) -> Bool {
   chains.is_searched
     and @has_links(chains)
-    and (every role in 0..64 { has(remote, role) == @is_remote(role) })
-    and every role in 0..64 {
-      if has(chains.refillable, role) {
-        costs[role] <= 1 + chains.refillable.count_ones()
-      } else {
-        costs[role] == if has(remote, role) { 255 } else { 1 }
-      }
+    and @has_costs(chains, costs)
+    and every role in 0..64 { has(remote, role) == @is_remote(role) }
+}
+
+// A role's cost pays for its chain. No chain is longer than the number of roles that have been
+// reached, or cheaper than the casting's prices allow, so no cost overflows.
+spec fn Casting.has_costs(self, chains: Chains, costs: Costs) -> Bool {
+  every role in 0..64 {
+    if has(chains.refillable, role) {
+      costs[role] <= 1 + chains.refillable.count_ones()
+        and costs[role] >= @offered_cost(costs, chains.successor[role], Role(role))
+        and costs[role] >= @prices.cost(@company, Role(role), @cast[role])
+    } else {
+      costs[role] == if @is_remote(role) { 255 } else { 1 }
     }
+  }
 }
 
 // What it costs to free a performer who has a role, and to give them this one.
@@ -171,18 +181,12 @@ spec fn Casting.offered_cost(self, costs: Costs, performer: Index, role: Index) 
 }
 
 // Nobody but those who are still to be visited has a cheaper chain to offer.
-spec fn Casting.is_settled(
-  self,
-  remote: Roles,
-  chains: Chains,
-  costs: Costs,
-  pending: Performers,
-) -> Bool {
+spec fn Casting.is_settled(self, chains: Chains, costs: Costs, pending: Performers) -> Bool {
   every performer in 0..64 {
     every role in 0..64 {
       if @reaches(chains, performer)
           and not has(pending, performer)
-          and has(remote, role)
+          and @is_remote(role)
           and has(@company.learned[performer], role) {
         costs[role] <= @offered_cost(costs, Index(performer), Index(role))
       }
@@ -204,6 +208,238 @@ spec fn Casting.has_offered(
         costs[role] <= @offered_cost(before, performer, Index(role))
       }
   }
+}
+
+// If someone whom a chain leads to knew one of the other roles, they'd have been offered for it.
+proof fn the_rest_is_sealed(casting: Casting, chains: Chains) {
+  spec rest = casting.unreached(chains)
+
+  require casting.has_links(chains), casting.has_costs(chains, chains.costs)
+  require casting.is_settled(chains, chains.costs, 0)
+
+  claim casting.seals(rest)
+
+  prove every role in 0..64 {
+    every performer in 0..64 {
+      if has(rest, role) and casting.has_able(performer, role) {
+        not has(casting.idle, performer) and not casting.reaches(chains, performer)
+      }
+    }
+  } by {
+    if casting.reaches(chains, performer) {
+      no_chain_is_sealed(casting, chains, Performer(performer))
+      freeing_costs_the_price(casting, chains, chains.costs, Performer(performer))
+    }
+  }
+}
+
+// Prices.
+
+proof fn freeing_costs_the_price(
+  casting: Casting,
+  chains: Chains,
+  costs: Costs,
+  performer: Performer,
+) {
+  spec role = casting.role_of[performer]
+
+  require casting.has_costs(chains, costs), casting.reaches(chains, performer)
+
+  claim costs[role] - Int(has(casting.changed, role)) >= casting.prices.of(performer)
+  claim costs[role] <= 1 + chains.refillable.count_ones()
+
+  prove casting.prices.is_cheapest(casting.company, casting.absent, role, performer)
+}
+
+// A performer's new price is what it costs to free them. For those whom no chain leads to, it goes
+// up by more than any chain costs.
+spec fn Casting.prices_after(self, chains: Chains) -> Prices {
+  opaque
+
+  claim every performer in 0..64 {
+    result.of(performer) == @price_after(chains, Performer(performer))
+  }
+
+  Prices.given_by(performer => if 0 <= performer < 64 {
+    @price_after(chains, Performer(performer))
+  } else {
+    0
+  })
+}
+
+spec fn Casting.price_after(self, chains: Chains, performer: Performer) -> Int {
+  role = @role_of[performer]
+  if has(@idle, performer) { return 0 }
+  if @reaches(chains, performer) {
+    chains.costs[role] - Int(has(@changed, role))
+  } else {
+    @prices.of(performer) + 255
+  }
+}
+
+// The performer is one whom a repair could give the role.
+spec fn Casting.is_successor(self, chains: Chains, role: Role, performer: Int) -> Bool {
+  if @is_remote(role) {
+    has(chains.refillable, role) and performer == chains.successor[role]
+  } else {
+    @is_volunteer(role, performer)
+  }
+}
+
+spec fn Casting.is_volunteer(self, role: Role, performer: Int) -> Bool {
+  has(@idle, performer) and @has_able(performer, role)
+}
+
+// Nobody idle is a filled role's usual performer, and anyone else costs at least as much as they
+// do.
+proof fn a_volunteer_is_cheapest(casting: Casting, role: Role) {
+  spec company = casting.company
+
+  require role < company.roles.count(), not has(casting.vacant, role)
+
+  claim every other in 0..64 {
+    if casting.has_able(other, role) and other != casting.cast[role] {
+      casting.prices.cost(company, role, other) >= 1
+    }
+  }
+
+  claim every volunteer in 0..64 {
+    if casting.is_volunteer(role, volunteer) {
+      volunteer != company.usual_cast[role]
+        and casting.prices.is_cheapest(
+          company,
+          casting.absent | only(casting.cast[role]),
+          role,
+          volunteer,
+        )
+    }
+  }
+
+  prove casting.prices.is_cheapest(company, casting.absent, role, casting.cast[role])
+}
+
+proof fn the_costs_make_new_prices(casting: Casting, chains: Chains) {
+  spec company = casting.company
+  spec new_prices = casting.prices_after(chains)
+
+  require casting.has_chains(chains)
+
+  claim new_prices.support(company, casting.absent, casting.idle, casting.cast, casting.vacant)
+  claim every role in 0..company.roles.count() {
+    every successor in 0..64 {
+      if not has(casting.vacant, role) and casting.is_successor(chains, Role(role), successor) {
+        new_prices.is_cheapest(company, casting.absent, Role(role), successor)
+      }
+    }
+  } by {
+    no_knower_is_cheaper(casting, chains, Role(role))
+  }
+
+  prove every performer in 0..64 { new_prices.of(performer) >= casting.prices.of(performer) } by {
+    if casting.reaches(chains, performer) {
+      freeing_costs_the_price(casting, chains, chains.costs, Performer(performer))
+    }
+  }
+
+  prove every role in 0..company.roles.count() {
+    if not has(casting.vacant, role) {
+      new_prices.is_cheapest(company, casting.absent, Role(role), casting.cast[role])
+    }
+  } by {
+    no_knower_is_cheaper(casting, chains, Role(role))
+  }
+}
+
+proof fn no_knower_is_cheaper(casting: Casting, chains: Chains, role: Role) {
+  spec company = casting.company
+  spec new_prices = casting.prices_after(chains)
+  spec holder = casting.cast[role]
+
+  require casting.has_chains(chains), role < company.roles.count(), not has(casting.vacant, role)
+
+  claim new_prices.is_cheapest(company, casting.absent, role, holder)
+  claim every successor in 0..64 {
+    if casting.is_successor(chains, role, successor) {
+      new_prices.is_cheapest(company, casting.absent, role, successor)
+    }
+  }
+
+  prove casting.is_busy(holder) and casting.role_of[holder] == role
+  a_volunteer_is_cheapest(casting, role)
+  if casting.reaches(chains, holder) {
+    prove new_prices.cost(company, role, holder) == chains.costs[role]
+    prove every other in 0..64 {
+      if casting.has_able(other, role) {
+        chains.costs[role] <= new_prices.cost(company, role, other)
+      }
+    } by {
+      if casting.reaches(chains, other) {
+        freeing_costs_the_price(casting, chains, chains.costs, Performer(other))
+      }
+    }
+
+    prove every successor in 0..64 {
+      if casting.is_successor(chains, role, successor) {
+        new_prices.cost(company, role, successor) <= chains.costs[role]
+      }
+    }
+  } else {
+    prove has(casting.unreached(chains), role)
+    prove every other in 0..64 {
+      if casting.has_able(other, role) { new_prices.of(other) == casting.prices.of(other) + 255 }
+    }
+  }
+}
+
+proof fn nothing_beats_the_prices(
+  given: Prices,
+  company: Company,
+  absent: Performers,
+  idle: Performers,
+  cast: Cast,
+  role_of: [Role; capacity],
+) {
+  require is_matching(company, absent, idle, cast, role_of, 0),
+    given.support(company, absent, idle, cast, 0)
+  claim is_cover(company, absent, cast) and has_fewest_moves(company, absent, cast)
+
+  prove is_cover(company, absent, cast)
+  prove every performer in 0..64 {
+    if is_present(company, absent, performer) and not has(idle, performer) {
+      has(prices.people_in(cast, company.roles.count()), performer)
+    }
+  }
+
+  prove every other: Cast {
+    if is_cover(company, absent, other) {
+      verdict.moves(company, cast) <= verdict.moves(company, other)
+    }
+  } by {
+    given.rule_out_fewer_moves(company, absent, idle, cast, other)
+  }
+}
+
+proof fn a_stand_in_moves_the_fewest(casting: Casting, leaver: Performer, stand_in: Performer) {
+  spec company = casting.company
+  spec role = casting.role_of[leaver]
+  spec absent = casting.absent | only(leaver)
+  spec cast = recast(casting.cast, role, stand_in)
+
+  require casting.vacant == 0, casting.is_busy(leaver), casting.is_volunteer(role, stand_in)
+
+  claim stand_in != company.usual_cast[role]
+  claim is_cover(company, absent, cast) and has_fewest_moves(company, absent, cast)
+
+  a_volunteer_is_cheapest(casting, role)
+  stepping_in(company, absent, casting.idle, casting.cast, casting.role_of, 0, role, stand_in)
+  nothing_beats_the_prices(
+    casting.prices,
+    company,
+    absent,
+    without(casting.idle, stand_in),
+    cast,
+    recast(casting.role_of, stand_in, role),
+  )
 }
 
 // Counting. These tie a casting to Hall's theorem.
