@@ -174,6 +174,7 @@ pub type Chains {
   refillable: Roles = 0,            // the roles that a chain leads to
   successor: Cast = [0; capacity],  // who steps into each of those
   costs: ProofOnly<Costs> = proof_only([0; capacity]),
+  turns: ProofOnly<List<Role>> = proof_only([]),  // each role, whenever it got a cheaper chain
 }
 
 type Costs = [u8; capacity]  // by role
@@ -184,6 +185,9 @@ pub fn Chains.new() -> Chains { Chains {} }
 pub fn cover(company: Company, absent: Performers) -> Verdict {
   proved require is_complete(company) and is_within(absent, company.performers.all())
   claim verdict.is_right(company, absent, result)
+
+  // The search always passes its checks.
+  claim never panics
 
   // Nobody is moved when nobody is absent, and otherwise as few roles as possible change hands.
   claim if absent == 0 { result == :goes_on(company.usual_cast) }
@@ -246,6 +250,7 @@ pub inline fn Casting.dropping(self, performer: Performer, edit chains: Chains) 
   proved require @has_present(performer) and @can_use(chains)
   claim identical(result.company, @company) and result.absent == @absent | only(performer)
   claim @can_use(chains)
+  claim never panics
 
   var next = self
   next.drop_out(performer, edit chains)
@@ -257,6 +262,7 @@ inline fn Casting.drop_out(edit self, performer: Performer, edit chains: Chains)
   proved require @has_present(performer) and @can_use(chains)
   claim identical(@company, old @company) and @absent == old @absent | only(performer)
   claim (old self).can_use(chains)
+  claim never panics
 
   spec before = self
   if has(@idle, performer) {
@@ -284,6 +290,7 @@ inline fn Casting.drop_out(edit self, performer: Performer, edit chains: Chains)
 
   @absent |= only(performer)
   spec first_role = role
+  proof a_chain_starts_untouched(before, chains, performer)
   proof if not before.is_remote(role) { a_volunteer_is_cheapest(before, role) }
   loop {
     invariant before.is_remote(first_role) or role == first_role
@@ -297,6 +304,7 @@ inline fn Casting.drop_out(edit self, performer: Performer, edit chains: Chains)
       }
     }
 
+    invariant before.has_left_alone(chains, role, performer, @role_of)
     invariant every other in 0..64 {
       has(@changed, other) == (@cast[other] != @company.usual_cast[other])
     }
@@ -308,13 +316,20 @@ inline fn Casting.drop_out(edit self, performer: Performer, edit chains: Chains)
       chains.successor[role]
     }
 
-    // The search isn't proved, so each link of its chain is checked.
+    prove before.is_successor(chains, role, successor) by {
+      the_choice_is_a_successor(before, chains, role)
+    }
+
+    proof a_chain_never_turns_back(before, chains, role, performer, @role_of, successor)
+    prove can_play(@company, @absent, successor, role)
+    prove has(@company.performers.all() & ~@absent, successor)
+
+    // This check is proved to pass, and is kept as a second line of defense.
     if not has(@company.performers.all() & ~@absent, successor)
         or not has(@company.learned[successor], role) {
       panic("the search proposed someone who can't play the role")
     }
 
-    prove can_play(@company, @absent, successor, role)
     prove has(@idle, successor)
       or (before.is_busy(successor) and before.can_refill(chains, before.role_of[successor]))
     prove @prices.is_cheapest(@company, @absent, role, successor)
@@ -391,6 +406,7 @@ simd fn Casting.search(self) -> Chains {
   }
 
   var chains = Chains { is_searched: true }, wave = helpers & ~holders & ~@absent
+  proof no_links_make_no_ring(self, chains, cost_to_refill)
   while wave != 0 {
     invariant @is_searching(remote, chains, cost_to_refill) and @has_reached(chains, wave)
     invariant @is_settled(chains, cost_to_refill, wave)
@@ -456,9 +472,11 @@ inline fn Casting.offer(
       masks.adding_makes_one_more(chains.refillable, role)
     }
 
+    proof a_cheaper_link_makes_no_ring(self, chains, cost_to_refill, role, performer, cost)
     cost_to_refill[role] = cost
     chains.successor[role] = performer
     chains.refillable |= only(role)
+    chains.turns = proof_only(chains.turns + [role])
     cheaper |= only(@cast[role])
   }
 
@@ -474,6 +492,7 @@ inline fn Casting.remote_roles(self) -> Roles {
 
 pub inline fn Casting.verdict(self) -> Verdict {
   claim verdict.is_right(@company, @absent, result)
+  claim never panics
   claim match result {
     :goes_on(cast) => @vacant == 0 and cast == @cast
     :canceled(shortage) => @vacant != 0 and @has_shortage(shortage)
@@ -483,6 +502,13 @@ pub inline fn Casting.verdict(self) -> Verdict {
 }
 
 inline fn Casting.proposal(self) -> Verdict {
+  claim verdict.is_right(@company, @absent, result)
+  claim match result {
+    :goes_on(cast) => @vacant == 0 and cast == @cast
+    :canceled(shortage) => @vacant != 0 and @has_shortage(shortage)
+  }
+
+  proof masks.empty_has_none(@vacant)
   if @vacant == 0 { :goes_on(@cast) } else { :canceled(@shortage()) }
 }
 
@@ -537,6 +563,7 @@ pub inline fn Casting.shortage(self) -> Shortage {
 // Returns everyone who can drop out without leaving another role vacant.
 pub inline fn Casting.spare(self) -> Performers {
   claim @has_spare(result)
+  claim never panics
 
   var stuck = @remote_roles(), spare = @company.performers.all() & ~@absent
   for role in members(stuck) {
@@ -577,6 +604,7 @@ pub inline fn Casting.spare(self) -> Performers {
 // performer's bottlenecks: the people who are on every chain to them, including themselves.
 pub inline fn Casting.exposed(self) -> Performers {
   claim @has_every_canceling_pair(result)
+  claim never panics
 
   everyone = u64.max_value()
   if @vacant != 0 or @idle.count_ones() < 2 { return everyone }
@@ -615,6 +643,11 @@ pub inline fn Casting.exposed(self) -> Performers {
     }
 
     if shared | only(holder) == bottlenecks[holder] { continue }
+    prove @is_busy(holder) and @role_of[holder] == role
+    prove every bottleneck in 0..64 {
+      if @has_bottleneck(holder, bottleneck) { has(shared | only(holder), bottleneck) }
+    }
+
     bottlenecks[holder] = shared | only(holder)
     pending |= without(@company.learned[holder] & doubtful, role)
   }

@@ -130,6 +130,7 @@ spec fn Casting.has_chains(self, chains: Chains) -> Bool {
   @has_links(chains)
     and @seals(@unreached(chains))
     and @has_costs(chains, chains.costs)
+    and @has_no_ring(chains.refillable, chains.successor, chains.costs, chains.turns)
     and @is_settled(chains, chains.costs, 0)
 }
 
@@ -157,6 +158,7 @@ spec fn Casting.is_searching(self, remote: Roles, chains: Chains, costs: Costs) 
   chains.is_searched
     and @has_links(chains)
     and @has_costs(chains, costs)
+    and @has_no_ring(chains.refillable, chains.successor, costs, chains.turns)
     and every role in 0..64 { has(remote, role) == @is_remote(role) }
 }
 
@@ -230,6 +232,172 @@ proof fn the_rest_is_sealed(casting: Casting, chains: Chains) {
       no_chain_is_sealed(casting, chains, Performer(performer))
       freeing_costs_the_price(casting, chains, chains.costs, Performer(performer))
     }
+  }
+}
+
+// Rings. A chain never comes back to a role, so it never calls on the person who dropped out.
+
+// How much more a role's chain costs than its holder does.
+spec fn Casting.slack(self, costs: Costs, role: Role) -> Int {
+  costs[role] - @prices.cost(@company, role, @cast[role])
+}
+
+// Each link of a chain leads to a role with less slack, or to one that got its chain earlier.
+spec fn Casting.is_nearer(
+  self,
+  refillable: Roles,
+  costs: Costs,
+  turns: [Role],
+  near: Role,
+  far: Role,
+) -> Bool {
+  has(refillable, far)
+    and (not has(refillable, near)
+      or @slack(costs, near) < @slack(costs, far)
+      or (@slack(costs, near) == @slack(costs, far)
+        and last_turn(turns, near) < last_turn(turns, far)))
+}
+
+spec fn last_turn(turns: [Role], role: Role) -> Int {
+  claim 0 <= result <= turns.size
+
+  last = turns.last() else return 0
+  if last == role { turns.size } else { last_turn(turns[..turns.size - 1], role) }
+}
+
+spec fn Casting.has_no_ring(
+  self,
+  refillable: Roles,
+  successor: Cast,
+  costs: Costs,
+  turns: [Role],
+) -> Bool {
+  opaque
+
+  every role: Role {
+    if has(refillable, role) {
+      @is_nearer(refillable, costs, turns, @role_of[successor[role]], role)
+    }
+  }
+}
+
+proof fn no_links_make_no_ring(casting: Casting, chains: Chains, costs: Costs) {
+  require chains.refillable == 0
+  claim casting.has_no_ring(0, chains.successor, costs, chains.turns)
+}
+
+spec fn with_cost(costs: Costs, role: Role, cost: u8) -> Costs {
+  var next = costs
+  next[role] = cost
+  next
+}
+
+proof fn a_cheaper_link_makes_no_ring(
+  casting: Casting,
+  chains: Chains,
+  costs: Costs,
+  role: Role,
+  performer: Performer,
+  cost: u8,
+) {
+  spec refillable = chains.refillable | only(role)
+  spec successor = recast(chains.successor, role, performer)
+  spec new_costs = with_cost(costs, role, cost)
+  spec turns = chains.turns + [role]
+
+  require casting.has_no_ring(chains.refillable, chains.successor, costs, chains.turns)
+  require casting.is_remote(role), casting.is_busy(performer), casting.has_able(performer, role)
+  require casting.has_links(chains)
+  require cost == casting.offered_cost(costs, performer, role), cost < costs[role]
+
+  claim casting.has_no_ring(refillable, successor, new_costs, turns)
+
+  own_role = casting.role_of[performer]
+  unfold casting.has_no_ring(chains.refillable, chains.successor, costs, chains.turns)
+  unfold casting.has_no_ring(refillable, successor, new_costs, turns)
+  prove casting.cast[own_role] == performer and own_role != role
+  prove casting.prices.is_cheapest(casting.company, casting.absent, role, casting.cast[role])
+  prove casting.slack(new_costs, own_role) <= casting.slack(new_costs, role)
+  prove every other: Role {
+    last_turn(turns, other)
+      == if other == role { turns.size } else { last_turn(chains.turns, other) }
+  }
+
+  prove every far: Role {
+    if has(refillable, far) {
+      casting.is_nearer(refillable, new_costs, turns, casting.role_of[successor[far]], far)
+    }
+  } by {
+    cases far == role
+  }
+}
+
+// Nobody on the rest of the chain from this role has dropped out or been moved.
+spec fn Casting.has_left_alone(
+  self,
+  chains: Chains,
+  role: Role,
+  leaver: Performer,
+  role_of: [Role; capacity],
+) -> Bool {
+  opaque
+
+  every other: Performer {
+    if @is_nearer(chains.refillable, chains.costs, chains.turns, @role_of[other], role) {
+      other != leaver and role_of[other] == @role_of[other]
+    }
+  }
+}
+
+proof fn a_chain_starts_untouched(casting: Casting, chains: Chains, leaver: Performer) {
+  claim casting.has_left_alone(chains, casting.role_of[leaver], leaver, casting.role_of)
+}
+
+proof fn the_choice_is_a_successor(casting: Casting, chains: Chains, role: Role) {
+  spec volunteers = casting.company.knowers[role] & casting.idle
+
+  require casting.can_refill(chains, role)
+
+  claim if volunteers != 0 {
+    casting.is_successor(chains, role, volunteers.trailing_zeros())
+  } else {
+    casting.is_successor(chains, role, chains.successor[role])
+  }
+
+  if volunteers != 0 {
+    prove has(volunteers, volunteers.trailing_zeros()) by bits
+    prove has(casting.company.learned[volunteers.trailing_zeros()], role)
+  } else {
+    prove every performer in 0..64 { not has(volunteers, performer) }
+    prove casting.is_remote(role)
+  }
+}
+
+proof fn a_chain_never_turns_back(
+  casting: Casting,
+  chains: Chains,
+  role: Role,
+  leaver: Performer,
+  role_of: [Role; capacity],
+  successor: Performer,
+) {
+  spec next_role = casting.role_of[successor]
+
+  require casting.can_use(chains), casting.can_refill(chains, role)
+  require casting.has_left_alone(chains, role, leaver, role_of)
+  require casting.is_busy(leaver), casting.is_successor(chains, role, successor)
+
+  claim can_play(casting.company, casting.absent | only(leaver), successor, role)
+  claim if not has(casting.idle, successor) {
+    role_of[successor] == next_role
+      and casting.has_left_alone(chains, next_role, leaver, recast(role_of, successor, role))
+  }
+
+  if casting.is_remote(role) {
+    unfold casting.has_no_ring(chains.refillable, chains.successor, chains.costs, chains.turns)
+    unfold casting.has_left_alone(chains, role, leaver, role_of)
+    unfold casting.has_left_alone(chains, next_role, leaver, recast(role_of, successor, role))
+    prove casting.is_nearer(chains.refillable, chains.costs, chains.turns, next_role, role)
   }
 }
 
