@@ -13,7 +13,7 @@ import ./verdict {
   recast,
 }
 
-part proofs/casting
+part proofs/casting, proofs/teaching
 
 pub type Casting {
   pub readonly company: read Company,
@@ -130,11 +130,14 @@ pub spec fn Casting.has_every_canceling_pair(self, people: Performers) -> Bool {
 
 // The shortage is the smallest set of roles that's short of as many people as there are vacancies.
 pub spec fn Casting.has_shortage(self, shortage: Shortage) -> Bool {
-  @is_at_its_worst(shortage.roles)
-    and (every roles: Roles {
-      if @is_at_its_worst(roles) { is_within(shortage.roles, roles) }
-    })
+  @has_short_roles(shortage.roles)
     and shortage.available == hall.available(@company, @absent, shortage.roles)
+}
+
+pub spec fn Casting.has_short_roles(self, short: Roles) -> Bool {
+  @is_at_its_worst(short) and every roles: Roles {
+    if @is_at_its_worst(roles) { is_within(short, roles) }
+  }
 }
 
 pub spec fn Casting.is_at_its_worst(self, roles: Roles) -> Bool {

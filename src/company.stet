@@ -42,6 +42,23 @@ pub fn Company.teach(edit self, performer: Performer, role: Role) {
   @knowers[role] |= masks.only(performer)
 }
 
+// The company after one lesson.
+pub spec fn Company.taught(self, pupil: Performer, role: Role) -> Company {
+  opaque
+
+  claim result.performers.count() == @performers.count() and result.roles.count() == @roles.count()
+  claim every person in 0..64 {
+    every part in 0..64 {
+      has(result.learned[person], part)
+        == (has(@learned[person], part) or (person == pupil and part == role))
+    }
+  }
+
+  var next = self
+  next.teach(pupil, role)
+  next
+}
+
 pub fn Company.set_usual_role(edit self, performer: Performer, role: Role) {
   @usual_cast[role] = performer
 }

@@ -73,6 +73,28 @@ pub proof fn one_more_absence(
   }
 }
 
+pub proof fn one_more_lesson(
+  company: Company,
+  absent: Performers,
+  pupil: Performer,
+  role: Role,
+  roles: Roles,
+) {
+  spec before = available(company, absent, roles)
+  spec helps =
+    has(roles, role) and verdict.is_present(company, absent, pupil) and not has(before, pupil)
+  claim deficit(company.taught(pupil, role), absent, roles)
+    == deficit(company, absent, roles) - Int(helps)
+
+  after = available(company.taught(pupil, role), absent, roles)
+  if helps {
+    masks.same_members(after, before | only(pupil))
+    masks.adding_makes_one_more(before, pupil)
+  } else {
+    masks.same_members(after, before)
+  }
+}
+
 pub proof fn fewer_absences_do_no_harm(company: Company, fewer: Performers, absent: Performers) {
   require is_within(fewer, absent), can_go_on(company, absent)
   claim can_go_on(company, fewer)

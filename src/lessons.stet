@@ -4,12 +4,14 @@
 // one vacant. It does so exactly when the role is one of those that are short, and the pupil is
 // someone whom the other roles can spare. So one pass over the absences scores every lesson.
 import unicode
-import ./absences { AbsenceSize, Tracker, canceling }
+import ./absences { AbsenceSize, Tracker, canceling, canceling_sets }
 import ./casting { Casting, Chains }
-import ./company { Company, Performer, Performers, Role }
+import ./company { Company, Performer, Performers, Role, Roles }
 import ./counters { Counters }
-import ./masks { capacity, members }
-import ./verdict { is_complete }
+import ./masks { capacity, has, is_within, members, only, without }
+import ./verdict { can_go_on, is_complete }
+
+part proofs/lessons
 
 // `saves` counts the sets of absences that would no longer cancel the show: those of one person,
 // those of two, and so on.
@@ -18,43 +20,184 @@ pub data Lesson { role: Role, pupil: Performer, saves: List<Int> }
 // There's one lesson for each role that's worth teaching, with its best pupil. The best is first.
 pub data Advice { lessons: List<Lesson>, is_ever_canceled: Bool }
 
+// How many sets of one size cancel the show, and wouldn't after the lesson.
+spec fn saved(company: Company, size: Int, role: Role, pupil: Performer) -> Int {
+  saved_of(company, canceling_sets(company, size), role, pupil)
+}
+
+spec fn saved_of(company: Company, sets: [Performers], role: Role, pupil: Performer) -> Int {
+  opaque
+
+  claim result >= 0
+
+  sets.count(set => can_go_on(company.taught(pupil, role), set))
+}
+
+// The lesson is one that the company could give, and it saves what it says.
+spec fn Lesson.is_true(self, company: Company, up_to: Int) -> Bool {
+  @role < company.roles.count()
+    and @pupil < company.performers.count()
+    and @saves.size == up_to
+    and ties(company, @role, @pupil, @saves, up_to)
+}
+
+// Teaching the role to the pupil saves just these numbers of sets, for the first `count` sizes.
+spec fn ties(company: Company, role: Role, pupil: Performer, saves: [Int], count: Int) -> Bool {
+  every at in 0..min(count, saves.size) { saved(company, at + 1, role, pupil) == saves[at] }
+}
+
+// It saves more sets of some size, and as many of each smaller size.
+spec fn beats(company: Company, role: Role, pupil: Performer, saves: [Int]) -> Bool {
+  opaque
+
+  any at in 0..saves.size {
+    saved(company, at + 1, role, pupil) > saves[at] and ties(company, role, pupil, saves, at)
+  }
+}
+
+spec fn no_pupil_beats(company: Company, role: Role, saves: [Int]) -> Bool {
+  every pupil: Performer {
+    if pupil < company.performers.count() { not beats(company, role, pupil, saves) }
+  }
+}
+
+spec fn is_worth_teaching(company: Company, up_to: Int, role: Role) -> Bool {
+  opaque
+
+  any pupil: Performer {
+    pupil < company.performers.count()
+      and any at in 0..up_to { saved(company, at + 1, role, pupil) > 0 }
+  }
+}
+
 pub fn advise(company: Company, up_to: AbsenceSize) -> Advice {
   proved require is_complete(company)
+  claim result.is_ever_canceled
+    == any size in 1..up_to + 1 { canceling_sets(company, size).size > 0 }
 
-  // Each size of absence narrows down a role's best pupils, so those that are left tie on `saves`.
-  var best_pupils = [company.performers.all(); capacity], saves = List.filled(capacity, List<Int>())
+  // Each lesson saves as many sets as it says, and has its role's best pupil.
+  claim every lesson in result.lessons {
+    lesson.is_true(company, up_to) and no_pupil_beats(company, lesson.role, lesson.saves)
+  }
+
+  // The roles that are listed are those that are worth teaching.
+  claim every role in 0..company.roles.count() {
+    is_worth_teaching(company, up_to, Role(role))
+      == any lesson in result.lessons { lesson.role == role }
+  }
+
+  // No lesson, listed or not, does better than the first.
+  claim if result.lessons.first() is some(best) {
+    every role in 0..company.roles.count() { no_pupil_beats(company, Role(role), best.saves) }
+  }
+
+  var contests = List.filled(company.roles.count(), Contest { leaders: company.performers.all() })
   var is_ever_canceled = false
-  for size in 1..=up_to {
-    var scores = Scores { by_role: [Counters.new(); capacity], company: proof_only(company) }
-    absences.find_canceling(company, size, edit scores)
+  proof everyone_starts_level(company, contests)
+  for size in 1..up_to + 1 {
+    invariant are_fair(company, contests, size - 1)
+    invariant is_ever_canceled == any done in 1..size { canceling_sets(company, done).size > 0 }
+
+    scores = Scores.of(company, size)
     if scores.is_ever_canceled { is_ever_canceled = true }
-
-    for role in members(company.roles.all()) {
-      (most, pupils) = scores.by_role[role].highest(best_pupils[role])
-      saves[role].push(most)
-      best_pupils[role] = pupils
-    }
+    scores.narrow(edit contests, proof_only(size))
   }
 
-  var lessons = List<Lesson>()
-  for role in members(company.roles.all()) {
-    pupils = members(best_pupils[role]).list()
-    if saves[role].sum() > 0
-        and pupils.min_by(pupil => company.learned[pupil].count_ones()) is some(pupil) {
-      lessons.push(Lesson { role, pupil, saves: saves[role] })
-    }
-  }
-
-  lessons.sort_by(lesson => rank(company, lesson))
+  var lessons = winners(company, contests, proof_only(up_to))
+  lessons.sort_by(lesson => merit(company, lesson))
+  lessons.reverse()
+  prove every lesson in lessons { not lessons[0].saves < lesson.saves }
+  proof the_first_is_unbeaten(company, up_to, lessons)
   Advice { lessons, is_ever_canceled }
 }
 
+// Small absences are the likeliest, so they count first. A tie goes to the role with fewer scenes
+// to learn, then to the pupil who knows fewer roles, and then to the earlier role.
+fn merit(company: Company, lesson: Lesson) -> (List<Int>, Int, Int, Int) {
+  (
+    lesson.saves,
+    -company.appearances[lesson.role].count_ones(),
+    -company.learned[lesson.pupil].count_ones(),
+    -Int(lesson.role),
+  )
+}
+
+// A role's best pupils so far. Each size of absence narrows them down, so they tie on `saves`.
+type Contest { leaders: Performers, saves: List<Int> = [] }
+
+// Returns a lesson for each role that's worth teaching.
+fn winners(company: Company, contests: [Contest], up_to: ProofOnly<Int>) -> List<Lesson> {
+  proved require are_fair(company, contests, up_to)
+  claim are_winners(company, up_to, result, company.roles.count())
+
+  var lessons = List<Lesson>()
+  for role, contest in contests {
+    invariant are_winners(company, up_to, lessons, role)
+
+    proof a_contest_shows_the_worth(company, Role(role), contest)
+    if contest.saves.any(count => count > 0) {
+      pupil = least_learned(company, contest.leaders)
+      lessons.push(Lesson { role: Role(role), pupil, saves: contest.saves })
+    }
+  }
+
+  lessons
+}
+
+// Returns the first of the pupils who know the fewest roles.
+fn least_learned(company: Company, pupils: Performers) -> Performer {
+  require pupils != 0
+  claim has(pupils, result)
+
+  var others = pupils, least = masks.pop(edit others)
+  for pupil in members(others) {
+    invariant is_within(_rest.remaining, pupils) and has(pupils, least)
+
+    if company.learned[pupil].count_ones() < company.learned[least].count_ones() { least = pupil }
+  }
+
+  least
+}
+
+type ByRole = [Counters; capacity]  // with a counter for each pupil
+
 // What each lesson saves, of the sets of one size.
 type Scores {
-  by_role: [Counters; capacity],
+  by_role: ByRole,
   is_ever_canceled: Bool = false,
   company: ProofOnly<Company>,
   sets: ProofOnly<List<Performers>> = proof_only([]),
+}
+  claim has_counted(@by_role, @company, @sets) and @is_ever_canceled == (@sets.size > 0)
+
+inline fn Scores.of(company: Company, size: AbsenceSize) -> Scores {
+  proved require is_complete(company)
+  claim identical(result.company, company) and result.sets == canceling_sets(company, size)
+
+  by_role = [Counters.new(); capacity]
+  proof nothing_is_counted_yet(by_role, company)
+  var scores = Scores { by_role, company: proof_only(company) }
+  absences.find_canceling(company, size, edit scores)
+  scores
+}
+
+// Keeps the leaders of each contest who save the most of these sets.
+fn Scores.narrow(self, edit contests: [Contest], size: ProofOnly<Int>) {
+  proved require are_fair(@company, contests, size - 1) and @sets == canceling_sets(@company, size)
+  claim are_fair(@company, contests, size)
+
+  for role in 0..contests.size {
+    invariant every other in 0..contests.size {
+      contests[other].is_fair(@company, Role(other))
+        and contests[other].saves.size == if other < role { size } else { size - 1 }
+    }
+
+    spec before = contests[role]
+    (most, leaders) = @by_role[role].highest(contests[role].leaders)
+    contests[role].saves.push(most)
+    contests[role].leaders = leaders
+    proof narrowing_is_fair(self, Role(role), before, contests[role], most)
+  }
 }
 
 Scores is Tracker {
@@ -62,7 +205,10 @@ Scores is Tracker {
   spec fn sets(self) -> [Performers] { @sets }
 
   inline fn add_group(edit self, casting: Casting, spare: Performers, lasts: Performers) {
-    if spare != 0 { score(edit @by_role, casting, spare, lasts) }
+    proof absences.each_last_makes_a_set(casting, lasts)
+    proof masks.empty_has_none(lasts)
+    proof if spare == 0 { skipping_them_all(@by_role, @sets, casting, lasts) }
+    if spare != 0 { score(edit @by_role, @sets, casting, spare, lasts) }
     @is_ever_canceled = true
     @sets = proof_only(@sets + canceling(casting.company, casting.absent, lasts, 1))
   }
@@ -70,40 +216,75 @@ Scores is Tracker {
 
 // Credits the lessons that would save the show when any one of `lasts` drops out of the casting.
 simd fn score(
-  edit by_role: [Counters; capacity],
+  edit by_role: ByRole,
+  counted: ProofOnly<List<Performers>>,
   casting: Casting,
   spare: Performers,
   lasts: Performers,
 ) {
-  proved require casting.is_canceled_by(lasts)
+  spec company = casting.company
+  proved require casting.has_spare(spare) and casting.is_canceled_by(lasts)
+  proved require has_counted(by_role, company, counted)
+  claim has_counted(by_role, company, counted + group(casting, lasts))
 
+  spec var done: [Performers] = counted
   if casting.vacant == 0 {
+    spec var left = lasts
     for last in members(lasts) {
-      invariant masks.is_within(_rest.remaining, lasts)
+      invariant _rest.remaining == left and is_within(left, lasts)
+      invariant has_counted(by_role, company, done)
+      invariant done + group(casting, left) == counted + group(casting, lasts)
 
-      short_roles = casting.vacating(last).shortage().roles
-      for role in members(short_roles) { by_role[role].increment(spare) }
+      next = casting.vacating(last)
+      short_roles = next.shortage().roles
+      proof the_same_pupils_save_it(casting, last, next, short_roles, spare)
+      spec before = by_role
+      credit(edit by_role, short_roles, spare)
+      proof counting_one_more(before, by_role, company, done, next.absent, short_roles, spare)
+      proof taking_one_from_a_group(casting, left)
+      spec left = without(left, last)
+      spec done = done + [next.absent]
     }
+
+    proof taking_one_from_a_group(casting, 0)
   } else if casting.vacant.count_ones() == 1 {
     short_roles = casting.shortage().roles
     var chains = Chains.new()
+    spec var left = lasts & spare
     for last in members(lasts & spare) {
-      invariant masks.is_within(_rest.remaining, lasts) and casting.can_use(chains)
+      invariant _rest.remaining == left and is_within(left, lasts & spare)
+      invariant casting.can_use(chains) and has_counted(by_role, company, done)
+      invariant done + group(casting, left) == counted + group(casting, lasts & spare)
 
-      pupils = casting.dropping(last, edit chains).spare()
-      for role in members(short_roles) { by_role[role].increment(pupils) }
+      next = casting.dropping(last, edit chains)
+      pupils = next.spare()
+      proof the_same_roles_save_it(casting, last, next, short_roles, pupils)
+      spec before = by_role
+      credit(edit by_role, short_roles, pupils)
+      proof counting_one_more(before, by_role, company, done, next.absent, short_roles, pupils)
+      proof taking_one_from_a_group(casting, left)
+      spec left = without(left, last)
+      spec done = done + [next.absent]
     }
+
+    proof taking_one_from_a_group(casting, 0)
+    proof skipping_the_hopeless(by_role, counted, casting, lasts, lasts & spare)
+  } else {
+    proof masks.empty_has_none(casting.vacant)
+    proof skipping_them_all(by_role, counted, casting, lasts)
   }
 }
 
-// Lower is better. Small absences are the likeliest, so they count first. A tie goes to the role
-// with fewer scenes to learn, and then to the pupil who knows fewer roles.
-fn rank(company: Company, lesson: Lesson) -> (List<Int>, Int, Int) {
-  (
-    lesson.saves.map(count => -count),
-    company.appearances[lesson.role].count_ones(),
-    company.learned[lesson.pupil].count_ones(),
-  )
+// Adds one to the count for teaching any of the roles to any of the pupils.
+inline fn credit(edit by_role: ByRole, roles: Roles, pupils: Performers) {
+  claim is_credited(old by_role, by_role, roles, pupils)
+
+  for role in members(roles) {
+    invariant is_within(_rest.remaining, roles)
+    invariant is_credited(old by_role, by_role, roles & ~_rest.remaining, pupils)
+
+    by_role[role].increment(pupils)
+  }
 }
 
 pub fn Advice.describe(self, company: Company) -> Text {
