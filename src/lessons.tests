@@ -28,11 +28,15 @@ fn model_advice(troupe: Troupe, up_to: Int) -> Advice {
   canceling = model.numbers(up_to)
     .flat_map(at => troupe.absences(at + 1))
     .filter(absent => not troupe.goes_on(absent))
-  var all = troupe.roles().flat_map(role => {
+  all = troupe.roles().flat_map(role => {
     model.numbers(troupe.learned.size)
       .map(pupil => model_lesson(troupe, canceling, up_to, role, pupil))
   })
 
+  Advice { lessons: best_by_role(troupe, all), is_ever_canceled: not canceling.is_empty() }
+}
+
+fn best_by_role(troupe: Troupe, take all: List<Lesson>) -> List<Lesson> {
   all.sort_with((a, b) => model_is_better(troupe, a, b))
 
   var lessons = List<Lesson>()
@@ -41,7 +45,7 @@ fn model_advice(troupe: Troupe, up_to: Int) -> Advice {
     if is_first_for_role and lesson.saves.any(count => count > 0) { lessons.push(lesson) }
   }
 
-  Advice { lessons, is_ever_canceled: not canceling.is_empty() }
+  lessons
 }
 
 test "the advice is what trying every lesson finds" (seed: u64, up_to: AbsenceSize) {
@@ -58,6 +62,42 @@ test "the advice is what trying every lesson finds" (seed: u64, up_to: AbsenceSi
       }
     }
   }
+}
+
+// The model is too slow for a full company. So this gives each lesson, and asks `cover` again about
+// each set that left the lesson's role short. Any other set still has its shortage.
+fn every_lesson(company: Company, up_to: AbsenceSize) -> List<Lesson> {
+  var sets_by_role = List.filled(capacity, List<Performers>())
+  for size in 1..=up_to {
+    absences.each_absence(company, size, repaired => {
+      :canceled(shortage) = repaired.verdict() else return
+      for role in members(shortage.roles) { sets_by_role[role].push(repaired.absent) }
+    })
+  }
+
+  var lessons = List<Lesson>()
+  for role in members(company.roles.all()) {
+    for pupil in members(company.performers.all()) {
+      var taught = company, saves = List.filled(up_to, 0)
+      taught.teach(pupil, role)
+      for absent in sets_by_role[role] {
+        if casting.cover(taught, absent) is :goes_on(_) { saves[absent.count_ones() - 1] += 1 }
+      }
+
+      lessons.push(Lesson { role, pupil, saves })
+    }
+  }
+
+  lessons
+}
+
+test "in a full company, no lesson does better than those that are advised" {
+  set_time_limit(120s)
+  (troupe, up_to) =
+    each((Troupe.musical(1), 4), (Troupe.sparse(2), 3), (Troupe.random(3, 64, 64), 1))
+  company = company_file.parse(troupe.file())
+  lessons = advise(company, up_to).lessons
+  expect lessons.size > 0 and lessons == best_by_role(troupe, every_lesson(company, up_to))
 }
 
 test "a tie goes to the shorter role, and to the pupil who knows less" {

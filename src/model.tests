@@ -53,6 +53,20 @@ pub fn Troupe.musical(seed: u64) -> Troupe {
   Troupe { learned, usual: copy order[..48], appearances }
 }
 
+// A full-size company with six people to spare, in which anyone may cover any role. Most roles have
+// three covers and some have one or two, so there are dangers of two, three and four people.
+pub fn Troupe.sparse(seed: u64) -> Troupe {
+  var rng = random.new(seed), order = numbers(64), learned = List.filled(64, List<Int>())
+  rng.shuffle(edit order)
+  for role in 0..58 {
+    others = numbers(64).filter(performer => performer != order[role])
+    covers = some_of(others, min(1 + rng.below(12), 3), edit rng)
+    for performer in covers + [order[role]] { learned[performer].push(role) }
+  }
+
+  Troupe { learned, usual: copy order[..58], appearances: List.filled_by(58, role => [role % 4]) }
+}
+
 fn some_of(items: [Int], count: Int, edit rng: random.Rng) -> List<Int> {
   var shuffled = copy items
   rng.shuffle(edit shuffled)

@@ -33,3 +33,35 @@ test "so are the single absences of a full company" {
   troupe = Troupe.random(each(1, 2, 3), 64, 64)
   expect survey(company_file.parse(troupe.file()), 1) == model_survey(troupe, 1)
 }
+
+// The model is too slow for all of a full company's sets. So this repairs the casting for each of
+// them, and looks the smaller sets up.
+fn survey_by_repairing(company: Company, up_to: AbsenceSize) -> Risks {
+  var risks = Risks { tallies: [], dangers: Map() }, canceling = Set<Performers>()
+  for size in 1..=up_to {
+    var tally = Tally {}
+    absences.each_absence(company, size, repaired => {
+      tally.sets += 1
+      :canceled(shortage) = repaired.verdict() else return
+      absent = repaired.absent
+      canceling.add(absent)
+      tally.canceling += 1
+      if masks.members(absent).any(back => canceling.has(without(absent, back))) { return }
+
+      tally.dangerous += 1
+      risks.dangers.get_or_insert(shortage.roles, []).push(absent)
+    })
+
+    risks.tallies.push(tally)
+  }
+
+  risks
+}
+
+test "a full company's dangers are the smallest of the sets that can't be repaired" {
+  set_time_limit(120s)
+  company = company_file.parse(each(Troupe.musical(1), Troupe.sparse(2)).file())
+  found = survey(company, 4)
+  expect found == survey_by_repairing(company, 4)
+  expect found.tallies[2].dangerous > 0 and found.tallies[3].dangerous > 0
+}
