@@ -98,6 +98,20 @@ pub spec fn is_tail(part: Mask, whole: Mask) -> Bool {
   }
 }
 
+// A loop over the whole has been through `done`, and has `left` to go.
+pub spec fn is_partway(whole: Mask, done: Mask, left: Mask) -> Bool {
+  (every index in 0..64 { has(whole, index) == (has(done, index) or has(left, index)) })
+    and is_below(done, left)
+}
+
+pub spec fn is_below(low: Mask, high: Mask) -> Bool {
+  every a in 0..64 {
+    every b in 0..64 {
+      if has(low, a) and has(high, b) { a < b }
+    }
+  }
+}
+
 pub spec fn lowest(mask: Mask) -> Index {
   opaque
 

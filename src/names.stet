@@ -1,6 +1,7 @@
 // Numbers the things of one kind, such as the roles, so that a mask can hold any set of them.
 import unicode
-import ./masks { Count, Index, Mask }
+import ./masks { Count, Index, Mask, is_within }
+import ./picking { picked, text_at }
 
 // Names that differ only in case, or in how an accent was typed, are the same name.
 pub type Names { spellings: List<Text>, by_spelling: Map<Text, Index>, by_key: Map<Text, Index> }
@@ -35,15 +36,62 @@ pub fn Names.count(self) -> Count { @spellings.size }
 
 pub fn Names.all(self) -> Mask { masks.first(@count()) }
 
-pub fn Names.name(self, index: Index) -> Str { @spellings[index] }
+pub fn Names.name(self, index: Index) -> Str {
+  claim index < @count() and result.bytes == @spelling(index)
+
+  @spellings[index]
+}
 
 // Returns the chosen names with commas between them, in the order that they were added.
 pub fn Names.list(self, chosen: Mask) -> Text {
+  claim result.bytes == @listed(chosen) and is_within(chosen, @all())
+
   var text = ""
+  spec var done: Mask = 0
   for index in masks.members(chosen) {
-    if not text.is_empty() { text.add(", ") }
+    invariant masks.is_partway(chosen, done, _rest.remaining) and is_within(done, @all())
+    invariant if done == 0 { text == "" } else { text.bytes + ", " == @separated(done) }
+
+    proof picking.one_more(@items(), done, index)
+    proof if done == 0 {
+      prove index == masks.lowest(chosen)
+    } else {
+      prove masks.has(chosen, masks.lowest(done)) and masks.lowest(chosen) < index
+    }
+
+    if index != chosen.trailing_zeros() { text.add(", ") }
     text.add(@name(index))
+    spec done = done | masks.only(index)
   }
 
+  proof masks.same_members(done, chosen)
   text
+}
+
+// Words for the proofs.
+
+pub spec fn Names.spelling(self, index: Int) -> [u8] {
+  opaque
+
+  if 0 <= index < @spellings.size { @spellings[index].bytes } else { [] }
+}
+
+pub spec fn Names.items(self) -> [List<u8>] {
+  opaque
+
+  claim every index in 0..64 { text_at(result, index) == @spelling(index) + ", " }
+
+  range_list(0, 64).map(index => @spelling(index) + ", ")
+}
+
+// Each of the chosen names, with a comma and a space after it.
+pub spec fn Names.separated(self, chosen: Mask) -> [u8] {
+  claim if chosen != 0 { result.size >= 2 } by { unfold picked(@items(), chosen) }
+
+  picked(@items(), chosen)
+}
+
+// The same, with nothing after the last name.
+pub spec fn Names.listed(self, chosen: Mask) -> [u8] {
+  if chosen == 0 { [] } else { @separated(chosen)[..@separated(chosen).size - 2] }
 }
