@@ -1,9 +1,9 @@
-// The pieces of a company's short sheets, each worded once. Put together, they give the same text
-// as `sheets.add_short_sheet`.
-import ./company { Company }
-import ./masks { capacity, members }
+// The pieces of a company's short sheets, each worded once.
+import ./company { Company, Performers, Role, Roles }
+import ./masks { capacity, has, is_within, members }
 import ./names { Names }
 import ./phrases { Listing, Phrase, Phrases, Selection, separator }
+import ./wording
 
 type ByName = [Phrase; capacity]
 type ByCount = [Phrase; capacity + 1]
@@ -28,14 +28,79 @@ pub data Phrasebook {
   appearances: [Selection; capacity],  // by role
 }
 
+// Each phrase says what the company's sheets should.
+pub spec fn Phrasebook.is_for(self, company: Company) -> Bool {
+  opaque
+
+  @has_names(company)
+    and @has_changes(company)
+    and @has_counts(company)
+    and @has_labels()
+    and @has_scenes(company)
+}
+
+pub spec fn Phrasebook.has_names(self, company: Company) -> Bool {
+  opaque
+
+  are_names(@phrases, @listed_roles, company.roles, ", ")
+    and are_names(@phrases, @listed_performers, company.performers, ", ")
+    and are_names(@phrases, @last_performers, company.performers, "\n")
+}
+
+pub spec fn Phrasebook.has_changes(self, company: Company) -> Bool {
+  opaque
+
+  are_changes(@phrases, @changes, company, company.roles.all())
+}
+
+pub spec fn Phrasebook.has_counts(self, company: Company) -> Bool {
+  opaque
+
+  every count in 0..company.roles.count() + 1 {
+    @phrases.says(@goes_on[count], wording.goes_on(count))
+      and @phrases.says(@cant_go_on[count], wording.cant_go_on(count))
+      and @phrases.says(@role_counts[count], wording.role_count(count))
+  }
+}
+
+pub spec fn Phrasebook.has_labels(self) -> Bool {
+  @phrases.says(@absent_label, "\nAbsent: ")
+    and @phrases.says(@rehearse_label, "  Scenes to rehearse: ")
+    and @phrases.says(@available_label, "  Available: ")
+    and @phrases.says(@at_risk_label, "  Scenes at risk: ")
+    and @phrases.says(@nobody, "nobody\n")
+    and @phrases.says(@none_of_them, "none\n")
+}
+
+pub spec fn Phrasebook.has_scenes(self, company: Company) -> Bool {
+  @phrases.has_listing(@scenes)
+    and identical(@scenes.names, company.scenes)
+    and @scenes.has_selection(@no_scenes)
+    and @no_scenes.names == 0
+    and every role in 0..64 {
+      @scenes.has_selection(@appearances[role])
+        and @appearances[role].names == company.appearances[role]
+    }
+}
+
 // Fails if the names are too long for phrases.
 pub fn Phrasebook.of(company: Company) -> Phrasebook {
+  claim if succeeds { result.is_for(company) }
+
   var phrases = Phrases.new()
   scenes = phrases.add_listing(company.scenes)
+  spec listed = phrases
   var appearances = [scenes.select(0); capacity]
-  for role, chosen in company.appearances { appearances[role] = scenes.select(chosen) }
+  for role, chosen in company.appearances {
+    invariant every done in 0..role {
+      scenes.has_selection(appearances[done])
+        and appearances[done].names == company.appearances[done]
+    }
 
-  Phrasebook {
+    appearances[role] = scenes.select(chosen)
+  }
+
+  book = Phrasebook {
     listed_roles: add_names(edit phrases, company.roles, separator),
     listed_performers: add_names(edit phrases, company.performers, separator),
     last_performers: add_names(edit phrases, company.performers, "\n"),
@@ -61,29 +126,117 @@ pub fn Phrasebook.of(company: Company) -> Phrasebook {
     scenes,
     phrases,
   }
+
+  prove book.phrases.keeps(listed)
+  proof book.phrases.keeps_the_listing(listed, book.scenes)
+  prove book.has_labels()
+  prove book.has_scenes(company)
+  prove book.has_names(company)
+  prove book.has_changes(company)
+  prove book.has_counts(company)
+  book
 }
 
 fn add_names(edit phrases: Phrases, names: Names, ending: Str) -> ByName {
+  claim phrases.keeps(old phrases)
+  claim if succeeds { are_names(phrases, result, names, ending) }
+
   var added = [Phrase(0); capacity]
-  for index in members(names.all()) { added[index] = phrases.add("{names.name(index)}{ending}") }
+  for index in 0..names.count() {
+    invariant phrases.keeps(old phrases)
+    invariant every done in 0..index { phrases.says(added[done], names.spelling(done) + ending) }
+
+    added[index] = phrases.add("{names.name(u8(index))}{ending}")
+  }
+
   added
 }
 
 fn add_changes(edit phrases: Phrases, company: Company) -> [ByName; capacity] {
+  claim phrases.keeps(old phrases)
+  claim if succeeds { are_changes(phrases, result, company, company.roles.all()) }
+
   var added = [[Phrase(0); capacity]; capacity]
   for role in members(company.roles.all()) {
-    for performer in members(company.knowers[role]) {
-      line = "  {company.roles.name(role)}: {company.performers.name(performer)}\n"
-      added[role][performer] = phrases.add(line)
-    }
+    invariant phrases.keeps(old phrases)
+    invariant are_changes(phrases, added, company, company.roles.all() & ~_rest.remaining)
+
+    added[role] = add_cast_lines(edit phrases, company, role)
+  }
+
+  added
+}
+
+fn add_cast_lines(edit phrases: Phrases, company: Company, role: Role) -> ByName {
+  claim phrases.keeps(old phrases)
+  claim if succeeds {
+    are_cast_lines(phrases, result, company, role, company.knowers[role])
+  }
+
+  var added = [Phrase(0); capacity]
+  for performer in members(company.knowers[role]) {
+    invariant phrases.keeps(old phrases)
+    invariant are_cast_lines(
+      phrases,
+      added,
+      company,
+      role,
+      company.knowers[role] & ~_rest.remaining,
+    )
+
+    line = "  {company.roles.name(role)}: {company.performers.name(performer)}\n"
+    prove line.bytes == wording.cast_line(company, role, performer)
+    added[performer] = phrases.add(line)
   }
 
   added
 }
 
 // No number on a sheet is above the number of roles.
-fn add_counts(edit phrases: Phrases, company: Company, wording: fn(Int) -> Text) -> ByCount {
+fn add_counts(edit phrases: Phrases, company: Company, text: fn(Int) -> Text) -> ByCount {
+  claim phrases.keeps(old phrases)
+  claim if succeeds {
+    every count in 0..company.roles.count() + 1 { phrases.says(result[count], text(count).bytes) }
+  }
+
   var added = [Phrase(0); capacity + 1]
-  for count in 0..=company.roles.count() { added[count] = phrases.add(wording(count)) }
+  for count in 0..company.roles.count() + 1 {
+    invariant phrases.keeps(old phrases)
+    invariant every done in 0..count { phrases.says(added[done], text(done).bytes) }
+
+    added[count] = phrases.add(text(count))
+  }
+
   added
+}
+
+spec fn are_names(phrases: Phrases, added: ByName, names: Names, ending: [u8]) -> Bool {
+  every index in 0..names.count() { phrases.says(added[index], names.spelling(index) + ending) }
+}
+
+spec fn are_changes(
+  phrases: Phrases,
+  added: [ByName; capacity],
+  company: Company,
+  roles: Roles,
+) -> Bool {
+  every role in 0..64 {
+    if has(roles, role) {
+      are_cast_lines(phrases, added[role], company, role, company.knowers[role])
+    }
+  }
+}
+
+spec fn are_cast_lines(
+  phrases: Phrases,
+  added: ByName,
+  company: Company,
+  role: Int,
+  people: Performers,
+) -> Bool {
+  every performer in 0..64 {
+    if has(people, performer) {
+      phrases.says(added[performer], wording.cast_line(company, role, performer))
+    }
+  }
 }

@@ -53,12 +53,12 @@ proof fn runs_are_kept(before: Phrases, after: Phrases, runs: [Run], names: Name
   }
 }
 
-pub proof fn a_listing_is_kept(before: Phrases, after: Phrases, listing: Listing) {
-  require after.keeps(before), before.has_listing(listing)
-  claim after.has_listing(listing)
+pub proof fn Phrases.keeps_the_listing(self, before: Phrases, listing: Listing) {
+  require @keeps(before), before.has_listing(listing)
+  claim @has_listing(listing)
 
   unfold before.has_listing(listing)
-  runs_are_kept(before, after, listing.runs, listing.names, listing.names.count())
+  runs_are_kept(before, self, listing.runs, listing.names, listing.names.count())
 }
 
 proof fn a_run_starts_empty(phrases: Phrases, run: Run, names: Names) {
