@@ -39,6 +39,8 @@ pub type Casting {
     has(@changed, role) == (@cast[role] != @company.usual_cast[role])
   }
 
+  claim are_roles(@company, @changed)
+
 // Each role is vacant, or played by someone present who knows it and has no other. Everyone else
 // who's present is idle.
 spec fn is_matching(
@@ -128,6 +130,13 @@ pub spec fn Casting.has_every_canceling_pair(self, people: Performers) -> Bool {
   }
 }
 
+pub spec fn Casting.has_verdict(self, verdict: Verdict) -> Bool {
+  match verdict {
+    :goes_on(cast) => @vacant == 0 and cast == @cast
+    :canceled(shortage) => @vacant != 0 and @has_shortage(shortage)
+  }
+}
+
 // The shortage is the smallest set of roles that's short of as many people as there are vacancies.
 pub spec fn Casting.has_shortage(self, shortage: Shortage) -> Bool {
   @has_short_roles(shortage.roles)
@@ -168,6 +177,20 @@ pub proof fn a_full_casting_is_a_cover(casting: Casting) {
       casting.prices, casting.company, casting.absent, casting.idle, casting.cast, casting.role_of,
     )
   }
+}
+
+// The casting's verdict is the right one, and it still is once someone idle drops out.
+pub proof fn Casting.verdict_is_best(self, found: Verdict) {
+  require @has_verdict(found)
+  claim verdict.is_best(@company, @absent, found)
+  claim every idler: Performer {
+    if has(@idle, idler) { verdict.is_best(@company, @absent | only(idler), found) }
+  } by {
+    an_idler_is_not_missed(self, found, idler)
+  }
+
+  masks.empty_has_none(@vacant)
+  if @vacant == 0 { a_full_casting_is_a_cover(self) }
 }
 
 // The cheapest chains for the roles that nobody idle knows. Most repairs need no chain, so these
@@ -308,6 +331,7 @@ inline fn Casting.drop_out(edit self, performer: Performer, edit chains: Chains)
     }
 
     invariant before.has_left_alone(chains, role, performer, @role_of)
+    invariant are_roles(@company, @changed)
     invariant every other in 0..64 {
       has(@changed, other) == (@cast[other] != @company.usual_cast[other])
     }
@@ -356,7 +380,8 @@ pub inline fn Casting.stand_in(self, performer: Performer) -> (Role, Performer)?
   require not has(@idle, performer)
   proved require @has_present(performer)
   claim if result is some((role, stand_in)) {
-    role < @company.roles.count()
+    @vacant == 0
+      and role < @company.roles.count()
       and stand_in != @company.usual_cast[role]
       and is_cover(@company, @absent | only(performer), recast(@cast, role, stand_in))
       and has_fewest_moves(@company, @absent | only(performer), recast(@cast, role, stand_in))
@@ -496,20 +521,14 @@ inline fn Casting.remote_roles(self) -> Roles {
 pub inline fn Casting.verdict(self) -> Verdict {
   claim verdict.is_right(@company, @absent, result)
   claim never panics
-  claim match result {
-    :goes_on(cast) => @vacant == 0 and cast == @cast
-    :canceled(shortage) => @vacant != 0 and @has_shortage(shortage)
-  }
+  claim @has_verdict(result)
 
   verdict.checked(@company, @absent, @proposal())
 }
 
 inline fn Casting.proposal(self) -> Verdict {
   claim verdict.is_right(@company, @absent, result)
-  claim match result {
-    :goes_on(cast) => @vacant == 0 and cast == @cast
-    :canceled(shortage) => @vacant != 0 and @has_shortage(shortage)
-  }
+  claim @has_verdict(result)
 
   proof masks.empty_has_none(@vacant)
   if @vacant == 0 { :goes_on(@cast) } else { :canceled(@shortage()) }

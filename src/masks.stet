@@ -150,6 +150,10 @@ pub proof fn same_members(a: Mask, b: Mask) {
   }
 }
 
+pub proof fn the_first_are_counted(count: Count) {
+  claim first(count).count_ones() == count by bits
+}
+
 pub proof fn empty_has_none(mask: Mask) { claim (mask.count_ones() == 0) == (mask == 0) by bits }
 
 // A set's size is the sum of its two parts' sizes.

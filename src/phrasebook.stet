@@ -1,11 +1,13 @@
 // The pieces of a company's short sheets, each worded once.
-import ./company { Company, Performers, Role, Roles }
+import ./company { Company, Performer, Performers, Role, Roles }
 import ./masks { capacity, has, is_within, members }
 import ./names { Names }
 import ./phrases { Listing, Phrase, Phrases, Selection, separator }
 import ./wording
 
-type ByName = [Phrase; capacity]
+part proofs/phrasebook
+
+pub type ByName = [Phrase; capacity]
 type ByCount = [Phrase; capacity + 1]
 
 pub data Phrasebook {
@@ -81,6 +83,14 @@ pub spec fn Phrasebook.has_scenes(self, company: Company) -> Bool {
       @scenes.has_selection(@appearances[role])
         and @appearances[role].names == company.appearances[role]
     }
+}
+
+// The selection has the scenes of these roles.
+pub spec fn Phrasebook.selects(self, company: Company, scenes: Selection, roles: Roles) -> Bool {
+  opaque
+
+  @scenes.has_selection(scenes)
+    and scenes.names & company.scenes.all() == wording.scenes_of(company, roles)
 }
 
 // Fails if the names are too long for phrases.
@@ -210,7 +220,7 @@ fn add_counts(edit phrases: Phrases, company: Company, text: fn(Int) -> Text) ->
   added
 }
 
-spec fn are_names(phrases: Phrases, added: ByName, names: Names, ending: [u8]) -> Bool {
+pub spec fn are_names(phrases: Phrases, added: ByName, names: Names, ending: [u8]) -> Bool {
   every index in 0..names.count() { phrases.says(added[index], names.spelling(index) + ending) }
 }
 

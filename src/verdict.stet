@@ -71,6 +71,13 @@ pub spec fn is_right(company: Company, absent: Performers, verdict: Verdict) -> 
   }
 }
 
+pub spec fn is_best(company: Company, absent: Performers, verdict: Verdict) -> Bool {
+  opaque
+
+  is_right(company, absent, verdict)
+    and (verdict is not :goes_on(cast) or has_fewest_moves(company, absent, cast))
+}
+
 // No cast that could perform the show takes fewer roles from their usual performers.
 pub spec fn has_fewest_moves(company: Company, absent: Performers, cast: Cast) -> Bool {
   opaque

@@ -6,7 +6,11 @@ import ./picking { picked, text_at }
 import ./verdict { Shortage, Verdict }
 
 pub spec fn short_sheet(company: Company, absent: Performers, verdict: Verdict) -> [u8] {
-  "Absent: " + company.performers.listed(absent) + "\n" + match verdict {
+  "Absent: " + company.performers.listed(absent) + "\n" + body(company, verdict)
+}
+
+pub spec fn body(company: Company, verdict: Verdict) -> [u8] {
+  match verdict {
     :goes_on(cast) => changes(company, cast)
     :canceled(shortage) => failure(company, shortage)
   }

@@ -776,6 +776,34 @@ pub proof fn Casting.one_more_goes_on_if_spare(self, last: Performer) {
   }
 }
 
+proof fn an_idler_is_not_missed(casting: Casting, found: Verdict, idler: Performer) {
+  spec company = casting.company
+  spec absent = casting.absent | only(idler)
+
+  require casting.has_verdict(found), has(casting.idle, idler)
+
+  claim verdict.is_best(company, absent, found)
+
+  match found {
+    :goes_on(cast) => {
+      a_full_casting_is_a_cover(casting)
+      prove is_cover(company, absent, cast)
+      prove every other: Cast {
+        if is_cover(company, absent, other) { is_cover(company, casting.absent, other) }
+      }
+
+      unfold has_fewest_moves(company, casting.absent, cast)
+      unfold has_fewest_moves(company, absent, cast)
+    }
+    :canceled(shortage) => {
+      masks.empty_has_none(casting.vacant)
+      the_worst_roles_spare_nobody(casting, shortage.roles)
+      hall.one_more_absence(company, casting.absent, idler, shortage.roles)
+      masks.same_members(without(shortage.available, idler), shortage.available)
+    }
+  }
+}
+
 // Bottlenecks.
 
 // The roles would be sealed, but for one person.
