@@ -14,45 +14,25 @@ pub type AbsenceSize = Int where 1 <= it <= max_size
 pub fn each_absence<E>(company: Company, size: AbsenceSize, visit: fn(Casting) fails E) {
   proved require is_complete(company)
 
-  each_group(company, size, (casting, lasts) => each_last(casting, lasts, visit))
-}
-
-fn each_last<E>(casting: Casting, lasts: Performers, visit: fn(Casting) fails E) {
-  proved require casting.has_all_present(lasts)
-
-  var chains = Chains.new()
-  for last in masks.members(lasts) {
-    invariant casting.has_all_present(_rest.remaining) and casting.can_use(chains)
-
-    visit(casting.dropping(last, edit chains))
-  }
-}
-
-// Visits together the sets that differ only in their last person, with the casting for the others
-// and the choices of a last person.
-pub fn each_group<E>(company: Company, size: AbsenceSize, visit: fn(Casting, Performers) fails E) {
-  proved require is_complete(company)
-
   each_extension(Casting.usual(company), company.performers.all(), size, visit)
 }
 
-simd fn each_extension<E>(
+fn each_extension<E>(
   casting: Casting,
   candidates: Performers,
-  count: AbsenceSize,
-  visit: fn(Casting, Performers) fails E,
+  count: Size,
+  visit: fn(Casting) fails E,
 ) {
   proved require casting.has_all_present(candidates)
 
-  if count == 1 { return visit(casting, candidates) }
+  if count == 0 { return visit(casting) }
   var chains = Chains.new()
   for performer in masks.members(candidates) {
     invariant casting.has_all_present(_rest.remaining) and casting.can_use(chains)
 
     later = candidates & masks.after(performer)
     if later.count_ones() < count - 1 { break }
-    next = casting.dropping(performer, edit chains)
-    each_extension(next, later, count - 1, visit)
+    each_extension(casting.dropping(performer, edit chains), later, count - 1, visit)
   }
 }
 

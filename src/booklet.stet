@@ -57,6 +57,20 @@ spec fn are_true(company: Company, all: [Sheet]) -> Bool {
   every sheet in all { is_best(company, sheet.absent, sheet.verdict) }
 }
 
+// Holds the sheets until there's a whole block of them to print.
+type Page {
+  text: List<u8>,
+  end: Size,
+  block_size: Size,
+  company: ProofOnly<Company>,
+  opening: ProofOnly<List<u8>>,
+  sheets: ProofOnly<List<Sheet>>,
+  printed: ProofOnly<List<u8>>,
+}
+  // What's printed and what's waiting are the opening and then true sheets, with nothing between.
+  claim @end <= @text.size and @printed + @text[..@end] == @opening + text_of(@company, @sheets)
+  claim are_true(@company, @sheets)
+
 pub fn write<E>(
   company: Company,
   up_to: AbsenceSize,
@@ -73,25 +87,101 @@ pub fn write<E>(
   }
 
   var draft = Draft { text: List.filled(window_size, 0), outline }
+  var page = Page.new(company, block_size)
+  for size in 1..=up_to {
+    invariant identical(page.company, company)
+
+    page.add_sets(edit draft, book, Casting.usual(company), company.performers.all(), size, add)
+  }
+
+  page.print(page.end, add)
+
+  // No sheet is left unprinted, or cut short.
+  prove page.printed == page.opening + text_of(company, page.sheets)
+}
+
+// The page opens with the usual cast.
+fn Page.new(company: Company, block_size: Size) -> Page {
+  proved require is_complete(company)
+  claim identical(result.company, company)
 
   // The part of the page that's never reached takes no memory.
   opening = usual_sheet(company)
-  page_size = max(block_size, opening.size) + capacity * max_sheet_size + window_size
-  var page = List.filled(page_size, u8(0)), at = opening.size
-  page[..at].copy_from(opening.bytes)
-  for size in 1..=up_to {
-    absences.each_group(company, size, (others, lasts) => {
-      at = put_group(edit page, at, edit draft, book, others, lasts).0
-      if at < block_size { return }
+  size = max(block_size, opening.size) + capacity * max_sheet_size + window_size
+  var text = List.filled(size, u8(0))
+  text[..opening.size].copy_from(opening.bytes)
+  Page {
+    text,
+    end: opening.size,
+    block_size,
+    company: proof_only(company),
+    opening: proof_only(opening.bytes),
+    sheets: proof_only([]),
+    printed: proof_only([]),
+  }
+}
 
-      blocks_end = at - at % block_size
-      add(page[..blocks_end])
-      at -= blocks_end
-      page.copy_items(blocks_end, 0, at)
-    })
+// Adds a sheet for each way that `count` of the candidates could drop out of the casting, in
+// dictionary order. This doesn't use `absences.each_absence`, since it takes a whole group of sets
+// at once, and a proof can't follow a closure into a recursion.
+simd fn Page.add_sets<E>(
+  edit self,
+  edit draft: Draft,
+  book: Phrasebook,
+  casting: Casting,
+  candidates: Performers,
+  count: AbsenceSize,
+  add: fn([u8]) fails E,
+) {
+  proved require identical(casting.company, @company) and book.is_for(@company)
+  proved require casting.has_all_present(candidates) and is_below(casting.absent, candidates)
+  claim identical(@company, old @company)
+
+  if count == 1 {
+    @add_group(edit draft, book, casting, candidates)
+    if @end >= @block_size { @print(@end - @end % @block_size, add) }
+    return
   }
 
-  add(page[..at])
+  var chains = Chains.new()
+  for performer in members(candidates) {
+    invariant masks.is_within(_rest.remaining, candidates) and casting.can_use(chains)
+    invariant identical(@company, old @company)
+
+    later = candidates & masks.after(performer)
+    if later.count_ones() < count - 1 { break }
+    @add_sets(edit draft, book, casting.dropping(performer, edit chains), later, count - 1, add)
+  }
+}
+
+inline fn Page.add_group(
+  edit self,
+  edit draft: Draft,
+  book: Phrasebook,
+  casting: Casting,
+  lasts: Performers,
+) {
+  proved require identical(casting.company, @company) and book.is_for(@company)
+  proved require casting.has_all_present(lasts) and is_below(casting.absent, lasts)
+  claim identical(@company, old @company)
+
+  (end, group) = put_group(edit @text, @end, edit draft, book, casting, lasts)
+  proof sheets_add_up(@company, @sheets, group)
+  @end = end
+  @sheets = proof_only(@sheets + group)
+}
+
+// Prints the first `size` bytes, and moves the rest up. Nothing else prints from a page.
+fn Page.print<E>(edit self, size: Size, add: fn([u8]) fails E) {
+  require size <= @end
+  claim identical(@company, old @company)
+  claim if succeeds { @end == old @end - size }
+
+  block = @text[..size]
+  add(block)
+  @printed = proof_only(@printed + block)
+  @end -= size
+  @text.copy_items(size, 0, @end)
 }
 
 // This works for names of any length.
