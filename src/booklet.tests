@@ -37,6 +37,56 @@ test "so does a full company, in whole blocks" {
   expect pieces[..pieces.size - 1].all(piece => piece.size % 4096 == 0)
 }
 
+// Returns the numbers in a line's names, such as 3 and 12 for "Absent: p3, p12".
+fn numbers_in(line: Str) -> List<Int> {
+  line.words().filter_map(word => word.trim_chars(ascii_set("pr:,")).to_int())
+}
+
+// Follows a sheet as a stage manager would, starting from the usual cast.
+fn expect_true_sheet(troupe: Troupe, absent: [Int], sheet: Str) {
+  lines = sheet.lines()
+  expect lines[0] == "Absent: {model.named("p", absent)}"
+  if lines[1].starts_with("The show can't go on") {
+    (roles, available) = (numbers_in(lines[2]), numbers_in(lines[3]))
+    expect available == troupe.available(roles, absent) and available.size < roles.size
+    return
+  }
+
+  var cast = copy troupe.usual
+  for line in lines[2..] {
+    if numbers_in(line) is [role, performer] { cast[role] = performer }
+  }
+
+  expect Set.of(cast).size == cast.size
+  for role, performer in cast {
+    expect troupe.learned[performer].has(role) and not absent.has(performer)
+  }
+}
+
+// This shares nothing with the proofs, so it covers the wording and the reading of the file too.
+fn expect_true_sheets(troupe: Troupe, up_to: AbsenceSize) {
+  var printed = List<u8>()
+  write(company_file.parse(troupe.file()), up_to, piece => printed.extend(piece))
+  text = printed.utf8_lossy()
+  parts = text.split_text("\n\n").list()
+  expect numbers_in(parts[1]) == troupe.roles().flat_map(role => [role, troupe.usual[role]])
+
+  sets = model.numbers(up_to).flat_map(at => troupe.absences(at + 1))
+  expect parts.size == 2 + sets.size
+  for at, absent in sets { expect_true_sheet(troupe, absent, parts[2 + at]) }
+}
+
+test "each set has a sheet that reads as a cover, or a true shortage" (
+  seed: u64,
+  up_to: AbsenceSize,
+) {
+  expect_true_sheets(Troupe.random(seed, 1, 10), up_to)
+}
+
+test "so it does in a full company" {
+  expect_true_sheets(each(Troupe.musical(1), Troupe.sparse(2), Troupe.random(3, 64, 64)), 2)
+}
+
 // Each of `size` performers knows every role, and each role is in every scene.
 fn crowded(roles: Int, size: Int, name_size: Int, scene_name_size: Int) -> Company {
   scenes = List.filled_by(64, n => "{n}".pad_end(scene_name_size, 's'))
