@@ -94,10 +94,7 @@ pub fn write<E>(
     page.add_sets(edit draft, book, Casting.usual(company), company.performers.all(), size, add)
   }
 
-  page.print(page.end, add)
-
-  // No sheet is left unprinted, or cut short.
-  prove page.printed == page.opening + text_of(company, page.sheets)
+  page.print_the_rest(add)
 }
 
 // The page opens with the usual cast.
@@ -169,6 +166,13 @@ inline fn Page.add_group(
   proof sheets_add_up(@company, @sheets, group)
   @end = end
   @sheets = proof_only(@sheets + group)
+}
+
+fn Page.print_the_rest<E>(edit self, add: fn([u8]) fails E) {
+  // No sheet is left unprinted, or cut short.
+  claim if succeeds { @printed == @opening + text_of(@company, @sheets) }
+
+  @print(@end, add)
 }
 
 // Prints the first `size` bytes, and moves the rest up. Nothing else prints from a page.
