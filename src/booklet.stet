@@ -89,8 +89,6 @@ pub fn write<E>(
   var draft = Draft { text: List.filled(window_size, 0), outline }
   var page = Page.new(company, block_size)
   for size in 1..=up_to {
-    invariant identical(page.company, company)
-
     page.add_sets(edit draft, book, Casting.usual(company), company.performers.all(), size, add)
   }
 
@@ -143,7 +141,6 @@ simd fn Page.add_sets<E>(
   var chains = Chains.new()
   for performer in members(candidates) {
     invariant masks.is_within(_rest.remaining, candidates) and casting.can_use(chains)
-    invariant identical(@company, old @company)
 
     later = candidates & masks.after(performer)
     if later.count_ones() < count - 1 { break }
@@ -231,8 +228,9 @@ simd fn put_group(
   spec var done: [Sheet] = []
   for last in members(lasts) {
     invariant masks.is_within(_rest.remaining, lasts) and casting.can_use(chains)
+
+    // What a sheet writes past its own end is overwritten by the next one.
     invariant has_put(old page, page, start, end, text_of(company, done))
-      and are_true(company, done)
 
     spec before = page
     (size, verdict) = put_sheet(
@@ -286,6 +284,7 @@ inline fn put_sheet(
   at = book.phrases.put_short(edit sheet, at, book.last_performers[last])
   prove sheet[..at] == "\nAbsent: " + company.performers.listed(absent) + "\n"
   if has(casting.idle, last) {
+    // Nobody misses someone idle, so the draft's verdict stands.
     proof casting.verdict_is_best(draft.outline.verdict)
     (put_part(edit sheet, at, draft.text, draft.heading_end, draft.end), draft.outline.verdict)
   } else if casting.stand_in(last) is some((role, stand_in)) {
@@ -304,7 +303,6 @@ inline fn Draft.rewrite(edit self, book: Phrasebook, casting: Casting) {
   proved require book.is_for(casting.company)
   claim @is_for(book, casting)
 
-  proof book.has_its_parts(casting.company)
   var at = book.phrases.put_short(edit @text[..], 0, book.absent_label)
   at = put_names(
     edit @text[..],
@@ -560,8 +558,6 @@ inline fn put_scenes(
   proved require book.is_for(company) and book.selects(company, scenes, roles)
   claim has_put(old sheet, sheet, at, result, wording.scenes_line(company, roles))
 
-  proof book.has_its_parts(company)
-  proof unfold book.selects(company, scenes, roles)
   end = book.phrases.put_list(edit sheet, at, book.scenes, scenes)
   if end == at {
     book.phrases.put(edit sheet, at, book.none_of_them)

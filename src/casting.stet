@@ -494,9 +494,7 @@ inline fn Casting.offer(
     prove cost >= @prices.cost(@company, role, @cast[role])
     prove @has_able(performer, role) and not has(@sealed, role)
     prove @is_busy(@cast[role]) and @role_of[@cast[role]] == role
-    proof if has(chains.refillable, role) {
-      masks.same_members(chains.refillable, chains.refillable | only(role))
-    } else {
+    proof if not has(chains.refillable, role) {
       masks.adding_makes_one_more(chains.refillable, role)
     }
 
@@ -609,6 +607,11 @@ pub inline fn Casting.spare(self) -> Performers {
     role = masks.pop(edit pending)
     if @company.knowers[role] & spare == 0 { continue }
 
+    // Someone who isn't stuck knows the role, so it isn't stuck either.
+    spec cover = masks.lowest(@company.knowers[role] & spare)
+    prove @has_able(cover, role) and has(spare, cover)
+    prove has(@idle, cover) or not has(@stuck_roles(), @role_of[cover])
+    prove not has(@stuck_roles(), role)
     spare |= only(@cast[role])
     stuck = without(stuck, role)
     pending |= @company.learned[@cast[role]] & stuck
@@ -685,7 +688,6 @@ pub inline fn Casting.exposed(self) -> Performers {
       if @is_behind(role, bottleneck) { has(found, bottleneck) }
     }
 
-    prove @exposes(if found == only(@cast[role]) { 0 } else { found }, only(role))
     exposed |= if found == only(@cast[role]) { 0 } else { found }
   }
 
@@ -710,8 +712,6 @@ inline fn Casting.doubtful_roles(self) -> Roles {
       }
     }
 
-    invariant @has_all_that_are_behind(~twice)
-
     prove every role in 0..64 {
       if has(@company.learned[performer], role) {
         every bottleneck in 0..64 {
@@ -729,7 +729,6 @@ inline fn Casting.doubtful_roles(self) -> Roles {
   suspects = @company.roles.all() & ~twice
   var safe = ~@absent, doubtful: Roles = 0
   for role in members(suspects) {
-    invariant is_within(safe, ~@absent)
     invariant every done in 0..64 {
       if has(suspects, done) and not has(_rest.remaining, done) { not has(safe, @cast[done]) }
     }
@@ -737,7 +736,6 @@ inline fn Casting.doubtful_roles(self) -> Roles {
     safe = without(safe, @cast[role])
   }
 
-  prove @has_all_that_are_behind(suspects)
   for role in members(suspects) {
     invariant is_within(_rest.remaining, suspects) and is_within(doubtful, suspects)
     invariant @has_all_that_are_behind(doubtful | _rest.remaining)

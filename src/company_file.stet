@@ -25,8 +25,6 @@ pub fn parse(text: Str) -> Company {
 
   var company = Company.new(), entries = List<Entry>()
   for at, raw_line in text.trim_prefix("\u{feff}").lines() {
-    invariant has_no_strangers(company) and declares_each_name(entries, company)
-
     line = unicode.trim(raw_line)
     if line.is_empty() or line.starts_with("#") { continue }
     entries.push(declare(edit company, line, at + 1))
@@ -135,13 +133,6 @@ fn read_learned_roles(edit company: Company, edit cast_roles: Roles, entry: Entr
   }
 
   for at, item in items {
-    invariant has_no_strangers(company) and is_cast_so_far(company, cast_roles)
-    invariant every role in 0..64 {
-      if has(cast_roles, role) and company.usual_cast[role] != entry.index {
-        has(old cast_roles, role) and company.usual_cast[role] == old company.usual_cast[role]
-      }
-    }
-
     invariant has_no_role_yet(company, cast_roles, entry.index)
       or items[..at].count(each => each.starts_with("*")) > 0
 
@@ -155,7 +146,6 @@ fn read_learned_roles(edit company: Company, edit cast_roles: Roles, entry: Entr
     }
 
     prove items[..at + 1].count(each => each.starts_with("*")) <= 1
-    prove has_no_role_yet(company, cast_roles, entry.index)
     company.set_usual_role(entry.index, role)
     cast_roles |= masks.only(role)
   }

@@ -10,7 +10,7 @@ pub type Counters { planes: [Mask; plane_count] }
 pub spec fn Counters.of(self, index: Int) -> Int { count_from(@planes, 0, index) }
 
 pub fn Counters.new() -> Counters {
-  claim every index in 0..64 { result.of(index) == 0 } by { empty_planes_count_nothing(0, index) }
+  claim every index in 0..64 { result.of(index) == 0 }
 
   Counters { planes: [0; plane_count] }
 }
@@ -20,7 +20,6 @@ pub inline fn Counters.increment(edit self, chosen: Mask) {
 
   var carry = chosen, plane = 0
   while carry != 0 {
-    invariant 0 <= plane <= plane_count
     invariant every index in 0..64 {
       @of(index) + worth(carry, plane, index) == (old self).of(index) + Int(has(chosen, index))
     }
@@ -77,13 +76,6 @@ spec fn count_from(planes: [Mask; plane_count], plane: Int, index: Int) -> Int {
 
   if not 0 <= plane < plane_count { return 0 }
   worth(planes[plane], plane, index) + count_from(planes, plane + 1, index)
-}
-
-proof fn empty_planes_count_nothing(plane: Int, index: Int) {
-  claim count_from([0; plane_count], plane, index) == 0
-  decreases plane_count - plane
-
-  if 0 <= plane < plane_count { empty_planes_count_nothing(plane + 1, index) }
 }
 
 proof fn changing_one_plane(

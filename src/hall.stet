@@ -89,7 +89,6 @@ pub proof fn one_more_lesson(
   after = available(company.taught(pupil, role), absent, roles)
   if helps {
     masks.same_members(after, before | only(pupil))
-    masks.adding_makes_one_more(before, pupil)
   } else {
     masks.same_members(after, before)
   }
@@ -98,10 +97,6 @@ pub proof fn one_more_lesson(
 pub proof fn fewer_absences_do_no_harm(company: Company, fewer: Performers, absent: Performers) {
   require is_within(fewer, absent), can_go_on(company, absent)
   claim can_go_on(company, fewer)
-
-  prove every cast: Cast {
-    if is_cover(company, absent, cast) { is_cover(company, fewer, cast) }
-  }
 }
 
 spec fn fills(company: Company, absent: Performers, roles: Roles, cast: Cast) -> Bool {

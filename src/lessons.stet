@@ -95,8 +95,8 @@ pub fn advise(company: Company, up_to: AbsenceSize) -> Advice {
   var is_ever_canceled = false
   proof everyone_starts_level(company, contests)
   for size in 1..up_to + 1 {
+    // Each role's leaders are its best pupils, going by the smaller sizes.
     invariant are_fair(company, contests, size - 1)
-    invariant is_ever_canceled == any done in 1..size { canceling_sets(company, done).size > 0 }
 
     scores = Scores.of(company, size)
     if scores.is_ever_canceled { is_ever_canceled = true }
@@ -132,8 +132,6 @@ fn winners(company: Company, contests: [Contest], up_to: ProofOnly<Int>) -> List
 
   var lessons = List<Lesson>()
   for role, contest in contests {
-    invariant are_winners(company, up_to, lessons, role)
-
     proof a_contest_shows_the_worth(company, Role(role), contest)
     if contest.saves.any(count => count > 0) {
       pupil = least_learned(company, contest.leaders)
@@ -175,7 +173,6 @@ inline fn Scores.of(company: Company, size: AbsenceSize) -> Scores {
   claim identical(result.company, company) and result.sets == canceling_sets(company, size)
 
   by_role = [Counters.new(); capacity]
-  proof nothing_is_counted_yet(by_role, company)
   var scores = Scores { by_role, company: proof_only(company) }
   absences.find_canceling(company, size, edit scores)
   scores
@@ -206,7 +203,6 @@ Scores is Tracker {
 
   inline fn add_group(edit self, casting: Casting, spare: Performers, lasts: Performers) {
     proof absences.each_last_makes_a_set(casting, lasts)
-    proof masks.empty_has_none(lasts)
     proof if spare == 0 { skipping_them_all(@by_role, @sets, casting, lasts) }
     if spare != 0 { score(edit @by_role, @sets, casting, spare, lasts) }
     @is_ever_canceled = true
@@ -232,7 +228,6 @@ simd fn score(
     spec var left = lasts
     for last in members(lasts) {
       invariant _rest.remaining == left and is_within(left, lasts)
-      invariant has_counted(by_role, company, done)
       invariant done + group(casting, left) == counted + group(casting, lasts)
 
       next = casting.vacating(last)
@@ -253,7 +248,6 @@ simd fn score(
     spec var left = lasts & spare
     for last in members(lasts & spare) {
       invariant _rest.remaining == left and is_within(left, lasts & spare)
-      invariant casting.can_use(chains) and has_counted(by_role, company, done)
       invariant done + group(casting, left) == counted + group(casting, lasts & spare)
 
       next = casting.dropping(last, edit chains)

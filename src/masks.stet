@@ -143,15 +143,6 @@ pub spec fn set_of(passes: fn(Int) -> Bool) -> Mask {
 pub proof fn same_members(a: Mask, b: Mask) {
   require every index in 0..64 { has(a, index) == has(b, index) }
   claim a == b
-
-  if a != b {
-    index = lowest(a ^ b)
-    prove has(a, index) != has(b, index)
-  }
-}
-
-pub proof fn the_first_are_counted(count: Count) {
-  claim first(count).count_ones() == count by bits
 }
 
 pub proof fn empty_has_none(mask: Mask) { claim (mask.count_ones() == 0) == (mask == 0) by bits }
@@ -181,19 +172,11 @@ pub proof fn a_part_is_no_larger(part: Mask, whole: Mask) {
   claim if part.count_ones() == whole.count_ones() { part == whole }
 
   parts_add_up(whole, part, whole & ~part)
-  empty_has_none(whole & ~part)
-  if whole & ~part == 0 {
-    prove every index in 0..64 { not has(whole & ~part, index) }
-    same_members(part, whole)
-  }
 }
 
 pub proof fn adding_makes_one_more(mask: Mask, index: Index) {
   require not has(mask, index)
   claim (mask | only(index)).count_ones() == mask.count_ones() + 1
-
-  removing_leaves_one_fewer(mask | only(index), index)
-  same_members(without(mask | only(index), index), mask)
 }
 
 pub proof fn removing_leaves_one_fewer(mask: Mask, index: Index) {

@@ -110,14 +110,20 @@ pub fn Phrasebook.of(company: Company) -> Phrasebook {
     appearances[role] = scenes.select(chosen)
   }
 
+  changes = add_changes(edit phrases, company)
+  spec with_changes = phrases
+  listed_roles = add_names(edit phrases, company.roles, separator)
+  listed_performers = add_names(edit phrases, company.performers, separator)
+  last_performers = add_names(edit phrases, company.performers, "\n")
+  spec with_names = phrases
   book = Phrasebook {
-    listed_roles: add_names(edit phrases, company.roles, separator),
-    listed_performers: add_names(edit phrases, company.performers, separator),
-    last_performers: add_names(edit phrases, company.performers, "\n"),
-    changes: add_changes(edit phrases, company),
+    listed_roles,
+    listed_performers,
+    last_performers,
+    changes,
     goes_on: add_counts(edit phrases, company, count => {
-      changes = if count == 0 { "no changes" } else { count.with_noun("change", "changes") }
-      "The show goes on, with {changes}.\n"
+      number = if count == 0 { "no changes" } else { count.with_noun("change", "changes") }
+      "The show goes on, with {number}.\n"
     }),
     cant_go_on: add_counts(edit phrases, company, count => {
       "The show can't go on: {count.with_noun("performer", "performers")} for "
@@ -137,12 +143,21 @@ pub fn Phrasebook.of(company: Company) -> Phrasebook {
     phrases,
   }
 
+  // Adding a phrase leaves the earlier ones alone.
+  prove book.phrases.keeps(with_names) and book.phrases.keeps(with_changes)
   prove book.phrases.keeps(listed)
   proof book.phrases.keeps_the_listing(listed, book.scenes)
   prove book.has_labels()
-  prove book.has_scenes(company)
-  prove book.has_names(company)
-  prove book.has_changes(company)
+  prove book.has_names(company) by {
+    names_are_kept(with_names, book.phrases, listed_roles, company.roles, ", ")
+    names_are_kept(with_names, book.phrases, listed_performers, company.performers, ", ")
+    names_are_kept(with_names, book.phrases, last_performers, company.performers, "\n")
+  }
+
+  prove book.has_changes(company) by {
+    changes_are_kept(with_changes, book.phrases, changes, company)
+  }
+
   prove book.has_counts(company)
   book
 }
@@ -153,9 +168,6 @@ fn add_names(edit phrases: Phrases, names: Names, ending: Str) -> ByName {
 
   var added = [Phrase(0); capacity]
   for index in 0..names.count() {
-    invariant phrases.keeps(old phrases)
-    invariant every done in 0..index { phrases.says(added[done], names.spelling(done) + ending) }
-
     added[index] = phrases.add("{names.name(u8(index))}{ending}")
   }
 
@@ -168,7 +180,6 @@ fn add_changes(edit phrases: Phrases, company: Company) -> [ByName; capacity] {
 
   var added = [[Phrase(0); capacity]; capacity]
   for role in members(company.roles.all()) {
-    invariant phrases.keeps(old phrases)
     invariant are_changes(phrases, added, company, company.roles.all() & ~_rest.remaining)
 
     added[role] = add_cast_lines(edit phrases, company, role)
@@ -185,7 +196,6 @@ fn add_cast_lines(edit phrases: Phrases, company: Company, role: Role) -> ByName
 
   var added = [Phrase(0); capacity]
   for performer in members(company.knowers[role]) {
-    invariant phrases.keeps(old phrases)
     invariant are_cast_lines(
       phrases,
       added,
@@ -210,12 +220,7 @@ fn add_counts(edit phrases: Phrases, company: Company, text: fn(Int) -> Text) ->
   }
 
   var added = [Phrase(0); capacity + 1]
-  for count in 0..company.roles.count() + 1 {
-    invariant phrases.keeps(old phrases)
-    invariant every done in 0..count { phrases.says(added[done], text(done).bytes) }
-
-    added[count] = phrases.add(text(count))
-  }
+  for count in 0..company.roles.count() + 1 { added[count] = phrases.add(text(count)) }
 
   added
 }

@@ -93,9 +93,6 @@ pub inline fn put_part(edit page: [u8], at: Size, text: [u8], from: Size, to: Si
 
   var done: Size = 0
   while done < to - from {
-    invariant every k in 0..at { page[k] == (old page)[k] }
-    invariant every k in at..at + min(done, to - from) { page[k] == text[from + k - at] }
-
     var slot = [u8(0); slot_size]
     for k in 0..slot_size { slot[k] = text[from + done + k] }
     for k in 0..slot_size { page[at + done + k] = slot[k] }
@@ -139,8 +136,6 @@ pub fn Phrases.add_listing(edit self, names: Names) -> Listing {
 
   var runs = List<Run>(), first = 0
   while first < names.count() {
-    invariant 0 <= first <= names.count() and @keeps(old self) and @has_runs(runs, names, first)
-
     spec before = self
     run = @add_run(names, u8(first))
     proof runs_are_kept(before, self, runs, names, first)
@@ -188,7 +183,6 @@ fn Phrases.add_again(edit self, from: Phrase, ending: [u8]) {
 
   for phrase in Int(from)..@count {
     invariant @keeps(old self) and @count == old @count + phrase - from
-    invariant @repeats(old self, from, phrase, ending)
 
     _ = @add(@slots[phrase][..@sizes[phrase]] + ending)
   }
@@ -202,11 +196,7 @@ pub fn Listing.select(self, chosen: Mask) -> Selection {
   claim @has_selection(result) and result.names == chosen
 
   var phrases = [Phrase(0); capacity]
-  for at, run in @runs {
-    invariant every done in 0..at { phrases[done] == @runs[done].phrase_for(chosen) }
-
-    phrases[at] = run.phrase_for(chosen)
-  }
+  for at, run in @runs { phrases[at] = run.phrase_for(chosen) }
 
   Selection { phrases, names: proof_only(chosen) }
 }

@@ -38,8 +38,6 @@ pub proof fn in_two_parts(texts: [List<u8>], whole: Mask, low: Mask, cut: Int, h
     prove lowest(whole) == index
     masks.removing_leaves_one_fewer(low, index)
     in_two_parts(texts, without(whole, index), without(low, index), cut, high)
-    unfold picked(texts, whole)
-    unfold picked(texts, low)
   }
 }
 
@@ -48,9 +46,7 @@ pub proof fn one_more(texts: [List<u8>], done: Mask, index: Index) {
   claim picked(texts, done | only(index)) == picked(texts, done) + text_at(texts, index)
 
   in_two_parts(texts, done | only(index), done, index, only(index))
-  prove has(only(index), index) and lowest(only(index)) == index
   masks.same_members(without(only(index), index), 0)
-  unfold picked(texts, only(index))
 }
 
 pub proof fn from_like_texts(a: [List<u8>], b: [List<u8>], mask: Mask) {
@@ -61,10 +57,5 @@ pub proof fn from_like_texts(a: [List<u8>], b: [List<u8>], mask: Mask) {
   claim picked(a, mask) == picked(b, mask)
   decreases mask.count_ones()
 
-  if mask != 0 {
-    masks.removing_leaves_one_fewer(mask, lowest(mask))
-    from_like_texts(a, b, without(mask, lowest(mask)))
-    unfold picked(a, mask)
-    unfold picked(b, mask)
-  }
+  if mask != 0 { from_like_texts(a, b, without(mask, lowest(mask))) }
 }

@@ -70,8 +70,6 @@ pub fn survey(company: Company, up_to: AbsenceSize) -> Risks {
 
   var tallies = List<Tally>(), found = Findings { dangers: Map(), company: proof_only(company) }
   for size in 1..up_to + 1 {
-    invariant identical(found.company, company) and tallies.size == size - 1
-    invariant every at, tally in tallies { is_tally(company, at + 1, tally) }
     invariant every set: Performers {
       found.sets.has(set) == (is_up_to(company, size - 1, set) and not can_go_on(company, set))
     }

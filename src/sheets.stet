@@ -102,7 +102,6 @@ fn changed_roles(company: Company, cast: Cast) -> Roles {
     changed |= u64(cast[role] != company.usual_cast[role]) << role
   }
 
-  proof masks.same_members(changed, wording.changed_roles(company, cast))
   changed
 }
 

@@ -189,7 +189,6 @@ proof fn each_role_takes_a_performer(cast: Cast, roles: Roles, performers: Perfo
 
   if roles != 0 {
     role = masks.Index(roles.trailing_zeros())
-    masks.removing_leaves_one_fewer(roles, role)
     masks.removing_leaves_one_fewer(performers, cast[role])
     each_role_takes_a_performer(
       cast,

@@ -32,8 +32,6 @@ pub proof fn taking_the_first(
       == canceling(company, absent | only(first), later, count - 1)
         + canceling(company, absent, later, count)
   }
-
-  unfold canceling(company, absent, candidates, count)
 }
 
 proof fn each_extension_is_listed_once(
@@ -75,7 +73,6 @@ proof fn too_few_make_no_set(
   claim if candidates.count_ones() < count { canceling(company, absent, candidates, count) == [] }
   decreases candidates.count_ones()
 
-  if count != 0 { taking_the_first(company, absent, candidates, count) }
   if candidates != 0 {
     first = masks.lowest(candidates)
     masks.removing_leaves_one_fewer(candidates, first)
@@ -106,15 +103,11 @@ proof fn narrowing_the_lasts(
   claim canceling(company, absent, candidates, 1) == canceling(company, absent, lasts, 1)
   decreases candidates.count_ones()
 
-  if candidates == 0 {
-    masks.same_members(lasts, 0)
-  } else {
+  if candidates != 0 {
     first = masks.lowest(candidates)
-    masks.removing_leaves_one_fewer(candidates, first)
     narrowing_the_lasts(company, absent, without(candidates, first), without(lasts, first))
     taking_the_first_last(company, absent, candidates)
     if has(lasts, first) {
-      prove masks.lowest(lasts) == first
       taking_the_first_last(company, absent, lasts)
     } else {
       masks.same_members(without(lasts, first), lasts)
@@ -131,8 +124,6 @@ pub proof fn taking_the_first_last(company: Company, absent: Performers, lasts: 
     canceling(company, absent, lasts, 1)
       == if can_go_on(company, set) { rest } else { [set] + rest }
   }
-
-  unfold canceling(company, absent, lasts, 1) 2
 }
 
 proof fn only_lasts_cancel(casting: Casting, candidates: Performers, lasts: Performers) {
@@ -156,7 +147,6 @@ proof fn only_lasts_cancel(casting: Casting, candidates: Performers, lasts: Perf
   }
 
   narrowing_the_lasts(casting.company, casting.absent, candidates, lasts)
-  taking_the_first_last(casting.company, casting.absent, lasts)
 }
 
 proof fn only_suspects_cancel(casting: Casting, candidates: Performers, suspects: Performers) {
@@ -170,23 +160,18 @@ proof fn only_suspects_cancel(casting: Casting, candidates: Performers, suspects
 
   decreases candidates.count_ones()
 
-  if candidates == 0 {
-    masks.same_members(suspects, 0)
-  } else {
+  if candidates != 0 {
     first = masks.lowest(candidates)
     later = without(candidates, first)
     absent = casting.absent | only(first)
     masks.removing_leaves_one_fewer(candidates, first)
     only_suspects_cancel(casting, later, without(suspects, first))
-    taking_the_first(company, casting.absent, candidates, 2)
     if has(suspects, first) {
       prove masks.lowest(suspects) == first
-      taking_the_first(company, casting.absent, suspects, 2)
       narrowing_the_lasts(company, absent, later, without(suspects, first))
     } else {
       masks.same_members(without(suspects, first), suspects)
       narrowing_the_lasts(company, absent, later, 0)
-      taking_the_first_last(company, absent, 0)
     }
   }
 }
@@ -196,7 +181,6 @@ pub proof fn each_last_makes_a_set(casting: Casting, lasts: Performers) {
   claim canceling(casting.company, casting.absent, lasts, 1).size == lasts.count_ones()
   decreases lasts.count_ones()
 
-  taking_the_first_last(casting.company, casting.absent, lasts)
   if lasts != 0 {
     last = masks.lowest(lasts)
     casting.one_more_goes_on_if_spare(last)

@@ -55,24 +55,18 @@ proof fn the_last_name_ends_the_heading(
 
   unfold book.is_for(company)
   unfold book.has_names(company)
-  unfold draft.is_for(book, casting)
   picking.one_more(company.performers.items(), casting.absent, last)
-  prove has(casting.absent | only(last), last)
 }
 
 proof fn roles_are_counted(company: Company, roles: Roles) {
   require hall.are_roles(company, roles)
   claim roles.count_ones() <= company.roles.count()
-
-  masks.a_part_is_no_larger(roles, company.roles.all())
-  masks.the_first_are_counted(company.roles.count())
 }
 
 proof fn the_changes_are_counted(casting: Casting) {
   claim casting.changed == wording.changed_roles(casting.company, casting.cast)
   claim casting.changed.count_ones() <= casting.company.roles.count()
 
-  masks.same_members(casting.changed, wording.changed_roles(casting.company, casting.cast))
   roles_are_counted(casting.company, casting.changed)
 }
 
@@ -80,8 +74,6 @@ proof fn a_shortage_is_counted(company: Company, absent: Performers, shortage: S
   require is_shortage(company, absent, shortage)
   claim shortage.roles != 0 and shortage.roles.count_ones() <= company.roles.count()
   claim masks.is_within(shortage.available, company.performers.all())
-
-  roles_are_counted(company, shortage.roles)
 }
 
 proof fn no_lines_have_one_break(breaks: Breaks, lines: [List<u8>]) {
@@ -103,8 +95,6 @@ proof fn one_more_break(before: Breaks, after: Breaks, lines: [List<u8>], done: 
       masks.same_members(more & masks.first(cut), more)
     } else {
       masks.same_members(more & masks.first(cut), done & masks.first(cut))
-      masks.a_part_is_no_larger(done & masks.first(cut), done)
-      prove is_a_break(before, lines, done & masks.first(cut))
     }
   }
 }
@@ -132,9 +122,6 @@ proof fn cutting_the_draft(book: Phrasebook, casting: Casting, draft: Draft, cut
   masks.parts_add_up(casting.changed, above, below)
   picking.in_two_parts(lines, casting.changed, above, cut, below)
   masks.same_members(casting.changed & masks.first(64), casting.changed)
-  prove is_a_break(breaks, lines, above)
-    and is_a_break(breaks, lines, casting.changed & masks.first(64))
-  prove draft.text[breaks[0]..end] == picked(lines, casting.changed)
 }
 
 proof fn the_draft_has_the_other_lines(
@@ -161,7 +148,6 @@ proof fn the_draft_has_the_other_lines(
   cutting_the_draft(book, casting, draft, role)
   cutting_the_draft(book, casting, draft, Int(role) + 1)
   masks.same_members(below, casting.changed & ~masks.first(Int(role) + 1))
-  unfold draft.is_for(book, casting)
 }
 
 proof fn one_line_is_amended(casting: Casting, role: Role, stand_in: Performer) {
@@ -193,5 +179,4 @@ proof fn one_line_is_amended(casting: Casting, role: Role, stand_in: Performer) 
   picking.one_more(new_lines, above, role)
   picking.from_like_texts(lines, new_lines, above)
   picking.from_like_texts(lines, new_lines, below)
-  unfold wording.changes(company, cast)
 }

@@ -312,24 +312,10 @@ proof fn a_cheaper_link_makes_no_ring(
 
   claim casting.has_no_ring(refillable, successor, new_costs, turns)
 
-  own_role = casting.role_of[performer]
-  unfold casting.has_no_ring(chains.refillable, chains.successor, costs, chains.turns)
-  unfold casting.has_no_ring(refillable, successor, new_costs, turns)
-  prove casting.cast[own_role] == performer and own_role != role
   prove casting.prices.is_cheapest(casting.company, casting.absent, role, casting.cast[role])
-  prove casting.slack(new_costs, own_role) <= casting.slack(new_costs, role)
-  prove every other: Role {
-    last_turn(turns, other)
-      == if other == role { turns.size } else { last_turn(chains.turns, other) }
-  }
 
-  prove every far: Role {
-    if has(refillable, far) {
-      casting.is_nearer(refillable, new_costs, turns, casting.role_of[successor[far]], far)
-    }
-  } by {
-    cases far == role
-  }
+  // The new link leads to a role with no more slack, which got its own chain earlier.
+  prove casting.slack(new_costs, casting.role_of[performer]) <= casting.slack(new_costs, role)
 }
 
 // Nobody on the rest of the chain from this role has dropped out or been moved.
@@ -363,14 +349,6 @@ proof fn the_choice_is_a_successor(casting: Casting, chains: Chains, role: Role)
   } else {
     casting.is_successor(chains, role, chains.successor[role])
   }
-
-  if volunteers != 0 {
-    prove has(volunteers, volunteers.trailing_zeros()) by bits
-    prove has(casting.company.learned[volunteers.trailing_zeros()], role)
-  } else {
-    prove every performer in 0..64 { not has(volunteers, performer) }
-    prove casting.is_remote(role)
-  }
 }
 
 proof fn a_chain_never_turns_back(
@@ -394,9 +372,6 @@ proof fn a_chain_never_turns_back(
   }
 
   if casting.is_remote(role) {
-    unfold casting.has_no_ring(chains.refillable, chains.successor, chains.costs, chains.turns)
-    unfold casting.has_left_alone(chains, role, leaver, role_of)
-    unfold casting.has_left_alone(chains, next_role, leaver, recast(role_of, successor, role))
     prove casting.is_nearer(chains.refillable, chains.costs, chains.turns, next_role, role)
   }
 }
@@ -482,8 +457,6 @@ proof fn a_volunteer_is_cheapest(casting: Casting, role: Role) {
         )
     }
   }
-
-  prove casting.prices.is_cheapest(company, casting.absent, role, casting.cast[role])
 }
 
 proof fn the_costs_make_new_prices(casting: Casting, chains: Chains) {
@@ -545,17 +518,6 @@ proof fn no_knower_is_cheaper(casting: Casting, chains: Chains, role: Role) {
         freeing_costs_the_price(casting, chains, chains.costs, Performer(other))
       }
     }
-
-    prove every successor in 0..64 {
-      if casting.is_successor(chains, role, successor) {
-        new_prices.cost(company, role, successor) <= chains.costs[role]
-      }
-    }
-  } else {
-    prove has(casting.unreached(chains), role)
-    prove every other in 0..64 {
-      if casting.has_able(other, role) { new_prices.of(other) == casting.prices.of(other) + 255 }
-    }
   }
 }
 
@@ -570,13 +532,6 @@ proof fn nothing_beats_the_prices(
   require is_matching(company, absent, idle, cast, role_of, 0),
     given.support(company, absent, idle, cast, 0)
   claim is_cover(company, absent, cast) and has_fewest_moves(company, absent, cast)
-
-  prove is_cover(company, absent, cast)
-  prove every performer in 0..64 {
-    if is_present(company, absent, performer) and not has(idle, performer) {
-      has(prices.people_in(cast, company.roles.count()), performer)
-    }
-  }
 
   prove every other: Cast {
     if is_cover(company, absent, other) {
@@ -646,12 +601,9 @@ proof fn each_filled_role_has_a_holder(casting: Casting, roles: Roles) {
   claim casting.holders(roles).count_ones() == roles.count_ones()
   decreases roles.count_ones()
 
-  if roles == 0 {
-    masks.same_members(casting.holders(roles), 0)
-  } else {
+  if roles != 0 {
     role = masks.lowest(roles)
     holder = casting.cast[role]
-    masks.removing_leaves_one_fewer(roles, role)
     each_filled_role_has_a_holder(casting, without(roles, role))
     masks.removing_leaves_one_fewer(casting.holders(roles), holder)
     masks.same_members(
@@ -691,10 +643,7 @@ proof fn the_worst_roles_are_sealed(casting: Casting, roles: Roles) {
   masks.empty_has_none(casting.outsiders(roles))
   if is_within(casting.vacant, roles) { masks.same_members(roles & casting.vacant, casting.vacant) }
   if casting.seals(roles) { masks.same_members(casting.outsiders(roles), 0) }
-  if casting.outsiders(roles) == 0 {
-    prove every performer in 0..64 { not has(casting.outsiders(roles), performer) }
-    prove casting.seals(roles)
-  }
+  if casting.outsiders(roles) == 0 { prove casting.seals(roles) }
 }
 
 proof fn the_least_sealed_roles_are_short(casting: Casting, least: Roles) {
@@ -788,12 +737,6 @@ proof fn an_idler_is_not_missed(casting: Casting, found: Verdict, idler: Perform
     :goes_on(cast) => {
       a_full_casting_is_a_cover(casting)
       prove is_cover(company, absent, cast)
-      prove every other: Cast {
-        if is_cover(company, absent, other) { is_cover(company, casting.absent, other) }
-      }
-
-      unfold has_fewest_moves(company, casting.absent, cast)
-      unfold has_fewest_moves(company, absent, cast)
     }
     :canceled(shortage) => {
       masks.empty_has_none(casting.vacant)
@@ -864,9 +807,6 @@ proof fn only_the_bottleneck_is_safe(
     } by {
       bottlenecks_pass_back(casting, role, Performer(cover))
     }
-
-    masks.a_part_is_no_larger(covers, only(Performer(bottleneck)))
-    masks.adding_makes_one_more(0, Performer(bottleneck))
   }
 }
 

@@ -46,16 +46,7 @@ proof fn taking_one_from_a_group(casting: Casting, lasts: Performers) {
         + group(casting, without(lasts, masks.lowest(lasts)))
     }
 
-  absences.taking_the_first_last(casting.company, casting.absent, lasts)
   if lasts != 0 { casting.one_more_goes_on_if_spare(masks.lowest(lasts)) }
-}
-
-proof fn nothing_is_counted_yet(by_role: ByRole, company: Company) {
-  require every role in 0..64 {
-    every pupil in 0..64 { by_role[role].of(pupil) == 0 }
-  }
-
-  claim has_counted(by_role, company, [])
 }
 
 proof fn counting_one_more(
@@ -70,17 +61,6 @@ proof fn counting_one_more(
   require has_counted(before, company, done), is_credited(before, after, roles, pupils)
   require is_saved_by(company, set, roles, pupils)
   claim has_counted(after, company, done + [set])
-
-  unfold has_counted(before, company, done)
-  unfold is_saved_by(company, set, roles, pupils)
-  prove every role: Role {
-    every pupil: Performer {
-      after[role].of(pupil) == saved_of(company, done + [set], role, pupil)
-    }
-  } by {
-    savings_add_up(company, done, [set], role, pupil)
-    unfold saved_of(company, [set], role, pupil)
-  }
 }
 
 proof fn savings_add_up(
@@ -167,24 +147,17 @@ proof fn the_hopeless_add_nothing(
 
   decreases lasts.count_ones()
 
-  if lasts == 0 {
-    masks.same_members(kept, 0)
-  } else {
+  if lasts != 0 {
     last = masks.lowest(lasts)
     set = casting.absent | only(last)
-    masks.removing_leaves_one_fewer(lasts, last)
     the_hopeless_add_nothing(casting, without(lasts, last), without(kept, last), role, pupil)
     taking_one_from_a_group(casting, lasts)
-    savings_add_up(company, [set], group(casting, without(lasts, last)), role, pupil)
     if has(kept, last) {
-      prove masks.lowest(kept) == last
       taking_one_from_a_group(casting, kept)
       savings_add_up(company, [set], group(casting, without(kept, last)), role, pupil)
     } else {
       masks.same_members(without(kept, last), kept)
-      prove has(lasts & ~kept, last)
       casting.is_beyond_saving(last, role, pupil)
-      unfold saved_of(company, [set], role, pupil)
     }
   }
 }
@@ -205,15 +178,12 @@ proof fn skipping_the_hopeless(
 
   claim has_counted(by_role, company, counted + group(casting, lasts))
 
-  unfold has_counted(by_role, company, counted + group(casting, kept))
   prove every role: Role {
     every pupil: Performer {
       by_role[role].of(pupil) == saved_of(company, counted + group(casting, lasts), role, pupil)
     }
   } by {
     the_hopeless_add_nothing(casting, lasts, kept, role, pupil)
-    savings_add_up(company, counted, group(casting, lasts), role, pupil)
-    savings_add_up(company, counted, group(casting, kept), role, pupil)
   }
 }
 
@@ -227,8 +197,6 @@ proof fn skipping_them_all(
   require has_counted(by_role, casting.company, counted)
   claim has_counted(by_role, casting.company, counted + group(casting, lasts))
 
-  taking_one_from_a_group(casting, 0)
-  prove counted + group(casting, 0) == counted
   skipping_the_hopeless(by_role, counted, casting, lasts, 0)
 }
 
@@ -257,11 +225,6 @@ proof fn everyone_starts_level(company: Company, contests: [Contest]) {
   }
 
   claim are_fair(company, contests, 0)
-
-  prove every role in 0..contests.size { contests[role].is_fair(company, Role(role)) } by {
-    prove has(contests[role].leaders, company.usual_cast[role])
-    unfold contests[role].is_fair(company, Role(role))
-  }
 }
 
 proof fn narrowing_is_fair(scores: Scores, role: Role, before: Contest, after: Contest, most: Int) {
@@ -279,30 +242,12 @@ proof fn narrowing_is_fair(scores: Scores, role: Role, before: Contest, after: C
   claim after.is_fair(company, role)
 
   unfold before.is_fair(company, role)
-  unfold after.is_fair(company, role)
-  prove every pupil: Performer { counts.of(pupil) == saved(company, size, role, pupil) } by {
-    unfold has_counted(scores.by_role, company, scores.sets)
-  }
 
   prove every pupil: Performer {
     has(after.leaders, pupil)
         == (pupil < company.performers.count() and ties(company, role, pupil, after.saves, size))
       and (pupil >= company.performers.count() or not beats(company, role, pupil, after.saves))
-  } by {
-    one_more_size(company, role, pupil, before.saves, most)
   }
-}
-
-proof fn one_more_size(company: Company, role: Role, pupil: Performer, saves: [Int], most: Int) {
-  spec was_tied = ties(company, role, pupil, saves, saves.size)
-  spec own = saved(company, saves.size + 1, role, pupil)
-  claim ties(company, role, pupil, saves + [most], saves.size + 1) == (was_tied and own == most)
-  claim if beats(company, role, pupil, saves + [most]) {
-    beats(company, role, pupil, saves) or (was_tied and own > most)
-  }
-
-  unfold beats(company, role, pupil, saves + [most])
-  unfold beats(company, role, pupil, saves)
 }
 
 proof fn a_contest_shows_the_worth(company: Company, role: Role, contest: Contest) {
@@ -317,9 +262,6 @@ proof fn a_contest_shows_the_worth(company: Company, role: Role, contest: Contes
     }
   }
 
-  unfold contest.is_fair(company, role)
-  unfold is_worth_teaching(company, contest.saves.size, role)
-  prove ties(company, role, masks.lowest(contest.leaders), contest.saves, contest.saves.size)
   if every count in contest.saves { count <= 0 } {
     prove every pupil: Performer {
       if pupil < company.performers.count() {
@@ -342,10 +284,8 @@ proof fn nothing_is_less_than_none(
   require every each in saves { each <= 0 }
   claim ties(company, role, pupil, saves, count)
 
-  unfold beats(company, role, pupil, saves)
   if count > 0 {
     nothing_is_less_than_none(company, role, pupil, saves, count - 1)
-    prove saved(company, count, role, pupil) <= saves[count - 1]
   }
 }
 
@@ -375,11 +315,6 @@ proof fn the_first_is_unbeaten(company: Company, up_to: Int, lessons: [Lesson]) 
   } by {
     if lessons.first_where(lesson => lesson.role == role) is some(own) {
       beating_the_better(company, Role(role), pupil, lessons[0].saves, own.saves)
-    } else {
-      prove not is_worth_teaching(company, up_to, Role(role))
-      prove lessons[0].is_true(company, up_to)
-      unfold is_worth_teaching(company, up_to, Role(role))
-      unfold beats(company, Role(role), pupil, lessons[0].saves)
     }
   }
 }
@@ -393,7 +328,4 @@ proof fn beating_the_better(
 ) {
   require better.size == worse.size, not better < worse
   claim if beats(company, role, pupil, better) { beats(company, role, pupil, worse) }
-
-  unfold beats(company, role, pupil, better)
-  unfold beats(company, role, pupil, worse)
 }

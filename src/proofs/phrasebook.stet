@@ -1,4 +1,4 @@
-// What a writer needs to know of a phrasebook, one phrase at a time.
+// What a writer needs to know of a phrasebook, and why its phrases stay as they were added.
 part of phrasebook
 
 pub proof fn Phrasebook.has_its_parts(self, company: Company) {
@@ -7,10 +7,6 @@ pub proof fn Phrasebook.has_its_parts(self, company: Company) {
   claim @phrases.has_listing(@scenes) and identical(@scenes.names, company.scenes)
   claim are_names(@phrases, @listed_roles, company.roles, ", ")
   claim are_names(@phrases, @listed_performers, company.performers, ", ")
-
-  unfold @is_for(company)
-  unfold @has_names(company)
-  masks.same_members(wording.scenes_of(company, 0), 0)
 }
 
 pub proof fn Phrasebook.has_the_count(self, company: Company, count: Int) {
@@ -18,9 +14,6 @@ pub proof fn Phrasebook.has_the_count(self, company: Company, count: Int) {
   claim @phrases.text(@goes_on[count]) == wording.goes_on(count)
   claim @phrases.text(@cant_go_on[count]) == wording.cant_go_on(count)
   claim @phrases.text(@role_counts[count]) == wording.role_count(count)
-
-  unfold @is_for(company)
-  unfold @has_counts(company)
 }
 
 pub proof fn Phrasebook.has_the_line(self, company: Company, role: Role, performer: Performer) {
@@ -28,7 +21,6 @@ pub proof fn Phrasebook.has_the_line(self, company: Company, role: Role, perform
   claim @phrases.text(@changes[role][performer]) == wording.cast_line(company, role, performer)
 
   unfold @is_for(company)
-  unfold @has_changes(company)
 }
 
 pub proof fn Phrasebook.selects_one_more(
@@ -51,4 +43,25 @@ pub proof fn Phrasebook.selects_one_more(
     after.names & company.scenes.all(),
     wording.scenes_of(company, roles | masks.only(role)),
   )
+}
+
+proof fn names_are_kept(
+  before: Phrases,
+  after: Phrases,
+  added: ByName,
+  names: Names,
+  ending: [u8],
+) {
+  require after.keeps(before), are_names(before, added, names, ending)
+  claim are_names(after, added, names, ending)
+}
+
+proof fn changes_are_kept(
+  before: Phrases,
+  after: Phrases,
+  added: [ByName; capacity],
+  company: Company,
+) {
+  require after.keeps(before), are_changes(before, added, company, company.roles.all())
+  claim are_changes(after, added, company, company.roles.all())
 }

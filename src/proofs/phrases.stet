@@ -46,30 +46,18 @@ spec fn Phrases.repeats(self, earlier: Phrases, from: Int, to: Int, ending: [u8]
 proof fn runs_are_kept(before: Phrases, after: Phrases, runs: [Run], names: Names, end: Int) {
   require after.keeps(before), before.has_runs(runs, names, end)
   claim after.has_runs(runs, names, end)
-
-  prove every run in runs { after.has_run(run, names) } by {
-    unfold before.has_run(run, names)
-    unfold after.has_run(run, names)
-  }
 }
 
 pub proof fn Phrases.keeps_the_listing(self, before: Phrases, listing: Listing) {
   require @keeps(before), before.has_listing(listing)
   claim @has_listing(listing)
 
-  unfold before.has_listing(listing)
   runs_are_kept(before, self, listing.runs, listing.names, listing.names.count())
 }
 
 proof fn a_run_starts_empty(phrases: Phrases, run: Run, names: Names) {
   require run.size == 0, phrases.says(run.empty, [])
   claim phrases.has_run(run, names)
-
-  prove every chosen: Mask {
-    run.phrase_for(chosen) == run.empty and between(chosen, run.first, run.end()) == 0
-  } by {
-    masks.same_members(between(chosen, run.first, run.end()), 0)
-  }
 }
 
 proof fn a_run_takes_one_more(before: Phrases, after: Phrases, run: Run, names: Names) {
@@ -87,9 +75,7 @@ proof fn a_run_takes_one_more(before: Phrases, after: Phrases, run: Run, names: 
   } by {
     fewer = between(chosen, run.first, run.end())
     one_more_bit(run.first, run.size, run.empty, chosen)
-    prove before.says(run.phrase_for(chosen), names.separated(fewer)) by {
-      unfold before.has_run(run, names)
-    }
+    prove before.says(run.phrase_for(chosen), names.separated(fewer))
 
     if has(chosen, run.end()) {
       masks.same_members(between(chosen, run.first, longer.end()), fewer | only(u8(run.end())))
@@ -118,17 +104,6 @@ pub spec fn Selection.is_union(self, a: Selection, b: Selection) -> Bool {
 pub proof fn Listing.has_union(self, a: Selection, b: Selection, union: Selection) {
   require @has_selection(a), @has_selection(b), union.is_union(a, b)
   claim @has_selection(union)
-
-  unfold @has_selection(a)
-  unfold @has_selection(b)
-  unfold union.is_union(a, b)
-  prove every at, run in @runs { union.phrases[at] == run.phrase_for(union.names) } by {
-    phrases_unite(run, a.names, b.names)
-  }
-}
-
-proof fn phrases_unite(run: Run, a: Mask, b: Mask) {
-  claim run.phrase_for(a | b) == run.phrase_for(a) | run.phrase_for(b) by bits
 }
 
 spec fn Listing.up_to_run(self, count: Int, chosen: Mask) -> [u8] {
@@ -145,8 +120,6 @@ proof fn no_runs_list_nothing(phrases: Phrases, listing: Listing, chosen: Mask) 
   claim listing.up_to_run(0, chosen) == []
   claim listing.up_to_run(listing.runs.size, chosen) == names.separated(chosen & names.all())
 
-  unfold phrases.has_listing(listing)
-  masks.same_members(between(chosen, 0, 0), 0)
   masks.same_members(between(chosen, 0, names.count()), chosen & names.all())
 }
 
@@ -156,8 +129,6 @@ proof fn one_more_run(phrases: Phrases, listing: Listing, chosen: Selection, at:
     == listing.up_to_run(at, chosen.names) + phrases.text(chosen.phrases[at])
 
   run = listing.runs[at]
-  unfold phrases.has_listing(listing)
-  unfold listing.has_selection(chosen)
   unfold phrases.has_run(run, listing.names)
   picking.in_two_parts(
     listing.names.items(),

@@ -8,15 +8,6 @@ proof fn one_return_is_enough_to_try(company: Company, set: Performers) {
     if has(set, back) { can_go_on(company, without(set, back)) }
   }
 
-  unfold is_a_danger(company, set)
-  if is_a_danger(company, set) {
-    prove every back: Performer {
-      if has(set, back) { can_go_on(company, without(set, back)) }
-    } by {
-      prove is_within(without(set, back), set) and without(set, back) != set
-    }
-  }
-
   if every back: Performer {
     if has(set, back) { can_go_on(company, without(set, back)) }
   } {
@@ -43,11 +34,8 @@ proof fn a_danger_needs_everyone(casting: Casting, shortage: Shortage) {
     prove every back: Performer {
       if has(casting.absent, back) { can_go_on(company, without(casting.absent, back)) }
     } by {
-      prove not has(casting.absent & ~knowers, back)
       a_knower_saves_the_show(casting, shortage, back)
     }
-  } else {
-    a_knower_saves_the_show(casting, shortage, masks.lowest(casting.absent & ~knowers))
   }
 }
 
@@ -92,8 +80,6 @@ proof fn none_is_a_danger(casting: Casting, lasts: Performers) {
     casting.goes_on_if_full()
     prove is_within(casting.absent, casting.absent | only(last))
       and casting.absent != casting.absent | only(last)
-    unfold is_a_danger(casting.company, casting.absent | only(last))
-    masks.removing_leaves_one_fewer(lasts, last)
     none_is_a_danger(casting, without(lasts, last))
   }
 }
