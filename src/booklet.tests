@@ -1,6 +1,6 @@
 import random
 import ./company_file
-import ./model { Troupe }
+import ./model { Troupe, numbers_in }
 
 // Returns the pieces that were printed.
 fn expect_plain_text(company: Company, up_to: AbsenceSize, block_size: Size) -> List<List<u8>> {
@@ -35,11 +35,6 @@ test "so does a full company, in whole blocks" {
   troupe = each(Troupe.musical(1), Troupe.musical(2), Troupe.random(3, 64, 64))
   pieces = expect_plain_text(with_padded_names(troupe.file(), 4, 12), 2, 4096)
   expect pieces[..pieces.size - 1].all(piece => piece.size % 4096 == 0)
-}
-
-// Returns the numbers in a line's names, such as 3 and 12 for "Absent: p3, p12".
-fn numbers_in(line: Str) -> List<Int> {
-  line.words().filter_map(word => word.trim_chars(ascii_set("pr:,")).to_int())
 }
 
 // Follows a sheet as a stage manager would, starting from the usual cast.

@@ -87,6 +87,11 @@ pub fn Troupe.file(self) -> Text {
 
 pub fn named(prefix: Str, items: [Int]) -> Text { items.map(item => "{prefix}{item}").join(", ") }
 
+// Returns the numbers in a line's names, such as 3 and 12 for "Absent: p3, p12".
+pub fn numbers_in(line: Str) -> List<Int> {
+  line.words().filter_map(word => word.trim_chars(ascii_set("pr:,")).to_int())
+}
+
 pub fn Troupe.roles(self) -> List<Int> { numbers(@usual.size) }
 
 pub fn Troupe.available(self, roles: [Int], absent: [Int]) -> List<Int> {

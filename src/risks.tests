@@ -1,5 +1,5 @@
 import ./company_file
-import ./model { Troupe, mask_of }
+import ./model { Troupe, mask_of, numbers_in }
 
 fn model_survey(troupe: Troupe, up_to: Int) -> Risks {
   var risks = Risks { tallies: [], dangers: Map() }
@@ -64,4 +64,19 @@ test "a full company's dangers are the smallest of the sets that can't be repair
   found = survey(company, 4)
   expect found == survey_by_repairing(company, 4)
   expect found.tallies[2].dangerous > 0 and found.tallies[3].dangerous > 0
+}
+
+test "every danger is printed, under the roles that it leaves short" {
+  company = company_file.parse(each(Troupe.musical(1), Troupe.sparse(2)).file())
+  found = survey(company, 4)
+  var text = List<u8>(), printed: Dangers = Map(), roles: Roles = 0
+  found.write(company, piece => text.extend(piece))
+  for line in text.utf8_lossy().lines() {
+    if line.starts_with("Roles: ") { roles = mask_of(numbers_in(line)) }
+    if line.starts_with("  p") {
+      printed.get_or_insert(roles, []).push(mask_of(numbers_in(line)))
+    }
+  }
+
+  expect printed.size > 1 and printed == found.dangers
 }
