@@ -52,22 +52,33 @@ Each set of performers, roles or scenes is one 64-bit word. With 64 performers t
 Where most sets cancel the show, `risks` and `teach` take up to 0.2 s, and `sheets --up-to 4` about 0.4 s before the cost of writing. `sheets` also takes about that long if any name is over 62 bytes, or if a role and someone who knows it have over 59 bytes of name between them.
 
 ## What's proved, and what's tested
-The rules are:
-- A cover fills each role once with someone present who knows it, and gives nobody two roles.
-- A failure names a group of roles and everyone present who knows one of them, and there are fewer of those people than roles.
+A *cover* fills each role once with someone present who knows it, and gives nobody two roles. A *true failure* names a group of roles and everyone present who knows one of them, and there are fewer of those people than roles.
 
-**Checked as the program runs.** The search itself isn't proved, but the check is, and a wrong answer would stop the program before it was printed.
+**Proved,** for every company
+- Every file that's accepted gives a usual cast that's a cover.
+- For any absences, the search gives a cover or a true failure, and never fails its own checks. When there's a failure, no cast at all could perform the show.
+- Nobody is moved when nobody is absent. Otherwise no cover has fewer roles change hands than the one that's chosen.
+- Each sheet that `sheets` writes after the usual cast is, byte for byte, the wording in src/wording.stet of a cover or a true failure, for the absences in its heading. That includes its list of scenes. It holds for the sheets that are cut from a draft, and for those that are worded plainly because a name is long.
+- `risks` finds every dangerous combination up to the size that you ask for, and nothing else. So any such set that cancels the show contains one that it found. Each is under roles that it leaves one person short, and the counts of canceling and of dangerous sets are exact.
+- Each lesson that `teach` finds saves just as many sets of each size as it says, and has its role's best pupil. Every role whose lesson could save a set has one, and no lesson of any role to anyone does better than the first.
+
+**Where the proofs stop**
+- They're about the company as it was read. They don't say that it's the one in the file.
+- For `cover`, `risks`, `teach` and the usual cast in `sheets`, they end at the answer, before it's put into words.
+- They say that the sheets which `sheets` writes are true, and not that every set gets one.
+- They don't say that a command finishes. Nor do they rule out a stop at a check outside the search, such as of the room for a sheet or the size of a count.
+
+**Checked as the program runs,** although these are proved to pass. A wrong answer would stop the program before it was printed.
 - The cast that `cover` prints, and the usual cast.
 - Every failure that `cover` or `sheets` prints, and the failure behind every combination that `risks` lists.
+- That each person in a chain of moves is present, and knows their new role.
 
-**Proved**
-- Every cast that `sheets` finds is a cover. When a repair takes a chain of moves, that rests on a check that each person in it is present and knows their new role.
-- When there's a failure, no cast at all could perform the show.
-- When nobody is absent, the cast that's chosen is the usual one.
+**Only tested,** mostly against a plain model in src/model.tests
+- Reading the file and the absent people's names, the exit codes, and the words and tables of the answers above.
+- `sheets` has one sheet for each set of absences, in order, with the same cast as `cover` gives. Its printed sheets are also read back and checked against the model.
+- The number of sets of each size in the table of `risks`, and the order of its list.
+- How ties go: between lessons, and between equally good casts, where the search picks the same one as src/plain.tests.
+- The reason that `teach` gives when no lesson would help.
+- That every command finishes within seconds on 64 performers, in test/largest.sh.
 
-**Only tested,** the first three against a plain model in src/model.tests:
-- The search always gives an answer that passes the checks, and changes as few roles as possible.
-- `sheets` visits every set of absences once, and `risks` counts those that cancel the show and lists exactly the dangerous ones. `risks` doesn't build or check a cast for the sets that the show survives.
-- `teach` counts correctly what each lesson saves, and picks the best.
-- Among equally good casts, the search picks the same one as the plain search in src/plain.tests.
-- Reading the file and the absent people's names, and putting the answers into words. `sheets` puts its text together from phrases and from the sheet for a smaller set, and that's compared with wording each sheet plainly.
+The tests cover the proved rules too. In companies of 64, the dangers and the lessons are compared with repairing the casting for every set, and with trying every pupil for every role.
