@@ -65,7 +65,7 @@ A *cover* fills each role once with someone present who knows it, and gives nobo
 **Where the proofs stop**
 - They're about the company as it was read. They don't say that it's the one in the file.
 - For `cover`, `risks`, `teach` and the usual cast in `sheets`, they end at the answer, before it's put into words.
-- They say that the sheets which `sheets` writes are true, and not that every set gets one.
+- They say that the sheets which `sheets` writes are true, and not that every set gets one. Drafted sheets are followed through the buffer that they're printed from, and plain ones only until they're worded.
 - They don't say that a command finishes. Nor do they rule out a stop at a check outside the search, such as of the room for a sheet or the size of a count.
 
 **Checked as the program runs,** although these are proved to pass. A wrong answer would stop the program before it was printed.
