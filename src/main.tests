@@ -186,6 +186,21 @@ test "bad input is refused with 2" with scenarios {
   })
 }
 
+test "someone who is listed twice can't stand in for herself" with scenarios {
+  with_tool(() => {
+    (name, again) = each(
+      ("Hana Ito", "Hana  Ito"),
+      ("Hana Ito", "Hana\u{a0}Ito"),
+      ("Ada", "Ada\u{200b}"),
+      ("D'Arcy", "D’Arcy"),
+      ("Işık", "IŞIK"),
+    )
+    write_file("twice", "role Mate\nperformer {name}: *Mate\nperformer {again}: Mate\n")
+    expect run_command("cover twice \"{name}\"")
+      == refused("twice:3: there is already a performer called {again}")
+  })
+}
+
 test "a reader that goes away ends the tool with 141" with scenarios {
   with_tool(() => {
     process = start_command("cover show")
