@@ -14,7 +14,8 @@
 6. The lesson that I'm told to teach saves as many absences as it says, and no other lesson does better.
 
 ## Other rules
-- Names match regardless of case and of how an accent was typed. They can't have a comma, a star or a control character, and only a scene's can have a colon.
+- Names match regardless of case, spacing, invisible characters, and how an accent, a quote or a hyphen was typed. Turkish dotted and dotless i count as one letter. Two performers, roles or scenes can't have names that match.
+- A name needs something visible. It can't have a comma, a star or a control character, and only a scene's can have a colon.
 - The file's lines can come in any order, and names are printed in the order that they were declared. A comment has to be a whole line.
 - A scene or a role has to be declared on a line of its own, so that a misspelling is refused. So is a file with no roles.
 - A role can have no scenes, and a performer no roles.

@@ -85,6 +85,7 @@ fn declare(edit company: Company, line: Str, line_number: Int) -> Entry {
     :performer => company.performers.add(name)
   } catch error {
     fail mistake(line_number, match error {
+      :blank => "the name is missing"
       :taken => "there is already a {kind.name} called {name}"
       :full => "there can be at most {masks.capacity} {kind.name}s"
     })
@@ -96,7 +97,6 @@ fn declare(edit company: Company, line: Str, line_number: Int) -> Entry {
 const blanks = ascii_set(" \t")
 
 fn check_name(name: Str, line_number: Int) {
-  if name.is_empty() { fail mistake(line_number, "the name is missing") }
   if name.has(',') or name.has('*') {
     fail mistake(line_number, "a name can't have a comma or a star, and a list follows a colon")
   }

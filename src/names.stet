@@ -3,20 +3,21 @@ import unicode
 import ./masks { Count, Index, Mask, is_within }
 import ./picking { picked, text_at }
 
-// Names that differ only in case, or in how an accent was typed, are the same name.
+// Names that have the same key are the same name.
 pub type Names { spellings: List<Text>, by_spelling: Map<Text, Index>, by_key: Map<Text, Index> }
   where spellings.size <= masks.capacity
   claim every _, index in @by_spelling { index < @spellings.size }
   claim every _, index in @by_key { index < @spellings.size }
 
-pub type NameError = taken | full
+pub type NameError = blank | taken | full
 
 pub fn Names.new() -> Names { Names { spellings: [], by_spelling: Map(), by_key: Map() } }
 
 pub fn Names.add(edit self, name: Str) -> Index {
   claim if succeeds { result == (old self).count() and @count() == result + 1 }
 
-  key = unicode.name_key(name)
+  key = key_of(name)
+  if key.is_empty() { fail NameError.blank }
   if @by_key.has(key) { fail NameError.taken }
   index = Index.of(@spellings.size) else fail NameError.full
   @spellings.push(name)
@@ -29,7 +30,32 @@ pub fn Names.add(edit self, name: Str) -> Index {
 pub fn Names.find(self, name: Str) -> Index? {
   claim if result is some(index) { index < @count() }
 
-  @by_spelling.get(name) else @by_key.get(unicode.name_key(name))
+  @by_spelling.get(name) else @by_key.get(key_of(name))
+}
+
+// Leaves out what depends on how a name was typed: its case, the form of its accents, its spacing,
+// invisible characters and fancy punctuation. Otherwise one person could be listed as two.
+fn key_of(name: Str) -> Text {
+  var visible = "", key = ""
+  for char in name.chars {
+    if not unicode.is_default_ignorable(char) { visible.push_char(char) }
+  }
+
+  folded = unicode.nfd(unicode.name_key(unicode.words(visible).join(" ")))
+  for char in folded.chars { key.push_char(plain_form(char)) }
+
+  // Turkish pairs I with ı and İ with i, so all four have to match. İ folds to i and a second dot.
+  key.replace("ı", "i").replace("i\u{307}", "i")
+}
+
+// Undoes what a word processor does to quotes and hyphens.
+fn plain_form(char: Char) -> Char {
+  match char {
+    '‘' | '’' | 'ʼ' => '\''
+    '“' | '”' => '"'
+    '\u{2010}'..='\u{2014}' => '-'
+    else => char
+  }
 }
 
 pub fn Names.count(self) -> Count { @spellings.size }

@@ -86,5 +86,5 @@ test "two names are the same just when they're the same things, however those we
 
 test "a name has to have something to see" {
   var names = Names.new()
-  expect names.add(each("", "\u{200b}", "\u{2060} \u{ad}")) fails _
+  expect names.add(each("", "\u{200b}", "\u{2060} \u{ad}")) fails :blank
 }
