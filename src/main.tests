@@ -201,6 +201,15 @@ test "someone who is listed twice can't stand in for herself" with scenarios {
   })
 }
 
+test "a cover isn't lost for want of a colon" with scenarios {
+  with_tool(() => {
+    write_file("slip", "role Mate\nperformer Ada: *Mate\nperformer Bo Mate\n")
+    expect run_command("cover slip Ada") == refused(
+      "slip:3: Mate is a role: put a colon before it, or after it if it's part of the name"
+    )
+  })
+}
+
 test "a reader that goes away ends the tool with 141" with scenarios {
   with_tool(() => {
     process = start_command("cover show")
