@@ -1,4 +1,5 @@
 import tasks
+import ./model { Troupe }
 
 const small = """
   # The performers can come first.
@@ -69,4 +70,34 @@ test "a damaged file is read or refused, and never panics" (position: u16, new_b
   at = Int(position) % input.size
   if new_byte is some(byte) { input[at] = byte } else { input.truncate(at) }
   _ = tasks.isolated(limits: tasks.Limits { cpu: :total(1s) }, () => refusal(input.utf8_lossy()))
+}
+
+// Everything that a file says.
+fn facts(company: Company) -> (List<Text>, List<u64>) {
+  names = [company.scenes, company.roles, company.performers].map(kind => kind.list(kind.all()))
+  cast = company.usual_cast.map(performer => u64(performer))
+  (names, company.learned[..] + company.appearances[..] + cast)
+}
+
+// A slip that's accepted mustn't change the company.
+fn expect_harmless_or_refused(meant: Str, typed: Str) {
+  company = parse(typed) catch _ { return }
+  expect facts(company) == facts(parse(meant))
+}
+
+test "a colon or a comma that's left out or mistyped never changes a list" (seed: u64) {
+  file = Troupe.random(seed, 1, 6).file()
+  for at, byte in file.bytes {
+    // With no list after it, a mistyped colon is only an odd end to a name.
+    if byte is not ':' | ',' or file[at + 2] == '\n' { continue }
+    for slip in [" ", "; ", ";", ", ", ": ", ". ", " - ", " = ", "\t", "："] {
+      expect_harmless_or_refused(file, file[..at] + slip + file[at + 2..])
+    }
+  }
+}
+
+test "a name may still end like a role" {
+  file = "role King\nperformer Ada: *King\nperformer "
+  name = each("Sam King:", "Sam King: King", "Sam Viking", "King", "King Sam")
+  expect parse(file + name).performers.name(1) == name.cut(':').0
 }
