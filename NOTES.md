@@ -18,7 +18,7 @@
 - A name needs something visible. It can't have a comma, a star or a control character, and only a scene's can have a colon.
 - The file's lines can come in any order, and names are printed in the order that they were declared. A comment has to be a whole line.
 - A scene or a role has to be declared on a line of its own, so that a misspelling is refused. So is a file with no roles.
-- A role can have no scenes, and a performer no roles.
+- A role can have no scenes, and a performer no roles. But if a performer's line has no colon and ends in a role, it's refused as a likely slip. Someone called Sam King, in a show that has a King, is written `performer Sam King:`.
 - Naming an absent person twice counts once.
 - A failure names every role that could be the one left empty, even if those are separate problems. The scenes at risk are the scenes of those roles.
 - The scenes to rehearse are those with a role that changes hands.

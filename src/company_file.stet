@@ -16,8 +16,8 @@ pub data Mistake { line_number: Int?, message: Text }
 
 type Kind = scene | role | performer
 
-// A line's list is kept as text until every name has been declared.
-type Entry { line_number: Int, kind: Kind, index: Index, list: Str }
+// A line's list is kept as text until every name has been declared. It's none if there's no colon.
+type Entry { line_number: Int, kind: Kind, index: Index, list: Str? }
 
 pub fn parse(text: Str) -> Company {
   // Every file that's accepted has a whole usual cast, in which nobody has two roles.
@@ -91,7 +91,7 @@ fn declare(edit company: Company, line: Str, line_number: Int) -> Entry {
     })
   }
 
-  Entry { line_number, kind, index, list: list else "" }
+  Entry { line_number, kind, index, list }
 }
 
 const blanks = ascii_set(" \t")
@@ -127,6 +127,8 @@ fn read_learned_roles(edit company: Company, edit cast_roles: Roles, entry: Entr
     }
   }
 
+  if entry.list is none { check_no_colon_is_missing(company, entry) }
+
   items = entry.items()
   if items.count(item => item.starts_with("*")) > 1 {
     fail mistake(entry.line_number, "a performer can have only one usual role")
@@ -151,8 +153,17 @@ fn read_learned_roles(edit company: Company, edit cast_roles: Roles, entry: Entr
   }
 }
 
+// Otherwise "performer Bo Mate" would be someone called Bo Mate, who knows no roles.
+fn check_no_colon_is_missing(company: Company, entry: Entry) {
+  role = company.roles.find_at_end(company.performers.name(entry.index)) else return
+  advice = "put a colon before it, or after it if it's part of the name"
+  fail mistake(entry.line_number, "{company.roles.name(role)} is a role: {advice}")
+}
+
 fn Entry.items(self) -> List<Str> {
-  @list.split(',').map(item => unicode.trim(item)).into_filtered(item => not item.is_empty())
+  (@list else "").split(',')
+    .map(item => unicode.trim(item))
+    .into_filtered(item => not item.is_empty())
 }
 
 fn look_up(names: Names, kind: Kind, name: Str, line_number: Int) -> Index {

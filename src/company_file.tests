@@ -96,6 +96,11 @@ test "a colon or a comma that's left out or mistyped never changes a list" (seed
   }
 }
 
+test "a missing colon is reported with the whole of the role's name" {
+  expect refusal("role Mate\nrole First Mate\nperformer Bo first  mate")
+    == "3: First Mate is a role: put a colon before it, or after it if it's part of the name"
+}
+
 test "a name may still end like a role" {
   file = "role King\nperformer Ada: *King\nperformer "
   name = each("Sam King:", "Sam King: King", "Sam Viking", "King", "King Sam")
