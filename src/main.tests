@@ -210,6 +210,15 @@ test "a cover isn't lost for want of a colon" with scenarios {
   })
 }
 
+test "a comment doesn't swallow the line after it" with scenarios {
+  with_tool(() => {
+    line_end = each("\r", "\u{2028}")
+    write_file("pasted", "role Mate\nperformer Ada: *Mate\n# Swings{line_end}performer Bo: Mate\n")
+    expect run_command("cover pasted Ada")
+      == refused("pasted:3: this has an unusual line break: end each line with LF or CR LF")
+  })
+}
+
 test "a reader that goes away ends the tool with 141" with scenarios {
   with_tool(() => {
     process = start_command("cover show")
