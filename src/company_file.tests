@@ -106,3 +106,25 @@ test "a name may still end like a role" {
   name = each("Sam King:", "Sam King: King", "Sam Viking", "King", "King Sam")
   expect parse(file + name).performers.name(1) == name.cut(':').0
 }
+
+// These are all of Unicode's ways to end a line.
+const line_ends: List<Text> = [
+  "\n",
+  "\r\n",
+  "\r",
+  "\u{b}",
+  "\u{c}",
+  "\u{85}",
+  "\u{2028}",
+  "\u{2029}",
+]
+
+test "no line is lost, however the one before it ends" (seed: u64) {
+  lines = Troupe.random(seed, 1, 6).file().lines().flat_map(line => ["# A note", "{line}"])
+  for at in 1..lines.size {
+    (above, below) = (lines[..at].join("\n"), lines[at..].join("\n"))
+    for line_end in line_ends {
+      expect_harmless_or_refused("{above}\n{below}", "{above}{line_end}{below}")
+    }
+  }
+}
