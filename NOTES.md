@@ -17,6 +17,7 @@
 - Names match regardless of case, spacing, invisible characters, and how an accent, a quote or a hyphen was typed. Turkish dotted and dotless i count as one letter. Two performers, roles or scenes can't have names that match.
 - A name needs something visible. It can't have a comma, a star or a control character, and only a scene's can have a colon.
 - The file's lines can come in any order, and names are printed in the order that they were declared. A comment has to be a whole line.
+- Lines end with LF or CR LF. Any other line break inside a line is refused, even in a comment.
 - A scene or a role has to be declared on a line of its own, so that a misspelling is refused. So is a file with no roles.
 - A role can have no scenes, and a performer no roles. But if a performer's line has no colon and ends in a role, it's refused as a likely slip. Someone called Sam King, in a show that has a King, is written `performer Sam King:`.
 - Naming an absent person twice counts once.

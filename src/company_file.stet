@@ -26,6 +26,7 @@ pub fn parse(text: Str) -> Company {
   var company = Company.new(), entries = List<Entry>()
   for at, raw_line in text.trim_prefix("\u{feff}").lines() {
     line = unicode.trim(raw_line)
+    check_is_one_line(line, at + 1)
     if line.is_empty() or line.starts_with("#") { continue }
     entries.push(declare(edit company, line, at + 1))
   }
@@ -59,6 +60,13 @@ pub fn parse(text: Str) -> Company {
   }
 
   company
+}
+
+// What an editor shows as the next line would otherwise be lost in a comment.
+fn check_is_one_line(line: Str, line_number: Int) {
+  if line.chars.any(char => char is '\r' | '\u{b}' | '\u{c}' | '\u{85}' | '\u{2028}' | '\u{2029}') {
+    fail mistake(line_number, "this has an unusual line break: end each line with LF or CR LF")
+  }
 }
 
 fn declare(edit company: Company, line: Str, line_number: Int) -> Entry {
