@@ -1,0 +1,46 @@
+import random
+import ./casting
+import ./company_file
+import ./model { Troupe, mask_of, named, numbers_in }
+
+fn scenes_of(troupe: Troupe, roles: [Int]) -> Text {
+  scenes = Set.of(roles.flat_map(role => troupe.appearances[role])).keys().sorted()
+  if scenes.is_empty() { "none" } else { named("s", scenes) }
+}
+
+// The proofs end at the verdict, so this reads the words as a stage manager would.
+test "a full sheet reads as a cover, or a true shortage" (seed: u64, is_full: Bool) {
+  troupe = Troupe.random(seed, if is_full { 64 } else { 1 }, if is_full { 64 } else { 10 })
+  company = company_file.parse(troupe.file())
+  var rng = random.new(seed), order = model.numbers(troupe.learned.size)
+  rng.shuffle(edit order)
+  absent = order.first_items(1 + rng.below(4)).sorted()
+  sheet = full_sheet(company, mask_of(absent), casting.cover(company, mask_of(absent)))
+  lines = sheet.lines()
+  expect lines[0] == "Absent: {named("p", absent)}"
+  if not troupe.goes_on(absent) {
+    (roles, available) = (numbers_in(lines[2]), numbers_in(lines[3]))
+    expect lines[1].starts_with("The show can't go on")
+    expect available == troupe.available(roles, absent) and available.size < roles.size
+    expect lines[4] == "  Scenes at risk: {scenes_of(troupe, roles)}"
+    return
+  }
+
+  expect lines[1] == "The show goes on."
+  rows = lines[3..][..troupe.usual.size].map(line => numbers_in(line))
+  expect Set.of(rows.map(row => row[1])).size == rows.size
+  for role, row in rows {
+    (performer, usual) = (row[1], troupe.usual[role])
+    expect troupe.learned[performer].has(role) and not absent.has(performer)
+    expect row[0] == role and row[2..] == [usual].filter(replaced => replaced != performer)
+  }
+
+  changed = troupe.roles().filter(role => rows[role][1] != troupe.usual[role])
+  ending = if changed.is_empty() {
+    ""
+  } else {
+    "\nScenes to rehearse: {scenes_of(troupe, changed)}"
+  }
+
+  expect lines[3 + rows.size..].join("\n") == ending
+}
