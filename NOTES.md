@@ -4,6 +4,8 @@
 - **Where does the usual cast come from?** The spec repairs a casting, but its input doesn't list one. Here the file marks each role's usual performer with `*`, and is refused if a role has none.
 - **What are the scenes for?** The spec gives nobody two roles, so two roles that never meet on stage still need two people. Scenes never decide whether the show goes on. They say what to rehearse and what's at risk, and they break ties between lessons.
 - **What makes a lesson the most useful?** Here it's saving the most absences of one person, then of two, and so on, because smaller absences are far likelier. One total over all sizes could rank the lessons differently.
+- **Should a comment be allowed after a name?** Here `#` can be part of a name, as in Swing #2. So `performer Bo # learning: Mate` is someone called "Bo # learning" who knows Mate, and `risks` counts on them. Reading `#` as the start of a comment, or refusing it, would rule out such names.
+- **Should names that are merely alike be refused?** Here Zoe and Zoë are two people, and so are two names that differ by a Latin and a Cyrillic letter of the same shape. If they're really one person, she can be cast in place of herself. Refusing them would also turn away some real pairs of names.
 
 ## Rules that must always hold
 1. A cover sheet fills each role once, with someone who is present and knows it.

@@ -49,7 +49,7 @@ Each set of performers, roles or scenes is one 64-bit word. With 64 performers t
 | The same into a file | 0.1 s |
 | The same into a pipe | 0.2 to 0.4 s |
 
-Where most sets cancel the show, `risks` and `teach` take up to 0.2 s, and `sheets --up-to 4` about 0.4 s before the cost of writing. `sheets` also takes about that long if any name is over 62 bytes, or if a role and someone who knows it have over 59 bytes of name between them.
+Where most sets cancel the show, `risks` and `teach` take up to 0.2 s, and `sheets --up-to 4` about 0.4 s before the cost of writing. `sheets` also takes about that long if any name is over 62 bytes, or if a role and someone who knows it have over 59 bytes of name between them, and up to 3 s if all the names are long.
 
 ## What's proved, and what's tested
 A *cover* fills each role once with someone present who knows it, and gives nobody two roles. A *true failure* names a group of roles and everyone present who knows one of them, and there are fewer of those people than roles.
@@ -74,7 +74,8 @@ A *cover* fills each role once with someone present who knows it, and gives nobo
 - That each person in a chain of moves is present, and knows their new role.
 
 **Only tested,** mostly against a plain model in src/model.tests
-- Reading the file and the absent people's names, the exit codes, and the words and tables of the answers above.
+- Reading the file and the absent people's names. That includes matching a name however it was typed, and that a mistyped colon, comma or line ending is refused or harmless.
+- The exit codes, and the words and tables of the answers above. The sheet that `cover` prints is read back and checked against the model.
 - `sheets` has one sheet for each set of absences, in order, with the same cast as `cover` gives. Its printed sheets are also read back and checked against the model.
 - The number of sets of each size in the table of `risks`, and the order of its list.
 - How ties go: between lessons, and between equally good casts, where the search picks the same one as src/plain.tests.
