@@ -219,6 +219,65 @@ test "a comment doesn't swallow the line after it" with scenarios {
   })
 }
 
+test "a note after a performer's name isn't taken for a cover" with scenarios {
+  with_tool(() => {
+    (command, lines, line_number) = each(
+      ("risks noted --up-to 1", "performer Bo # learning: Mate", 3),
+      ("cover noted Ada Bo", "performer Bo: Mate\nperformer Bo#again: Mate", 4),
+      ("teach noted", "performer Bo #", 3),
+      ("sheets noted", "performer Swing #2 # 3 more weeks: Mate", 3),
+    )
+    write_file("noted", "role Mate\nperformer Ada: *Mate\n{lines}\n")
+    rule = "a # in a performer's name needs a digit straight after it"
+    expect run_command(command)
+      == refused("noted:{line_number}: a comment has to be a whole line, and {rule}")
+  })
+}
+
+test "a # can number a performer, and can be anywhere in a role or a scene" with scenarios {
+  with_tool(() => {
+    write_file(
+      "swings",
+      """
+        scene Prelude in C#
+        role Sailor # 1: Prelude in C#
+        performer Ada: *Sailor # 1
+        performer Swing #2: Sailor # 1
+        performer Swing #10: Sailor # 1
+
+        """,
+    )
+    expect run_command("cover swings Ada 'swing #2'") == CommandResult {
+      stdout: """
+        Absent: Ada, Swing #2
+        The show goes on.
+
+        Sailor # 1  Swing #10  in place of Ada
+
+        Scenes to rehearse: Prelude in C#
+
+        """,
+    }
+  })
+}
+
+test "a note on a line of its own is a comment" with scenarios {
+  with_tool(() => {
+    write_file("noted", "role Mate\nperformer Ada: *Mate\n  # learning: Mate\nperformer Bo\n")
+    expect run_command("cover noted Ada") == CommandResult {
+      exit_code: 1,
+      stdout: """
+        Absent: Ada
+        The show can't go on: 0 performers for 1 role.
+          Roles: Mate
+          Available: nobody
+          Scenes at risk: none
+
+        """,
+    }
+  })
+}
+
 test "a reader that goes away ends the tool with 141" with scenarios {
   with_tool(() => {
     process = start_command("cover show")
