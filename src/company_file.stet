@@ -23,6 +23,9 @@ pub fn parse(text: Str) -> Company {
   // Every file that's accepted has a whole usual cast, in which nobody has two roles.
   claim if succeeds { is_complete(result) }
 
+  // Nobody's name has a note in it, which would have been counted as a cover.
+  claim if succeeds { are_free_of_notes(result.performers) }
+
   var company = Company.new(), entries = List<Entry>()
   for at, raw_line in text.trim_prefix("\u{feff}").lines() {
     line = unicode.trim(raw_line)
@@ -179,6 +182,17 @@ fn look_up(names: Names, kind: Kind, name: Str, line_number: Int) -> Index {
 }
 
 fn mistake(line_number: Int, take message: Text) -> Mistake { Mistake { line_number, message } }
+
+spec fn are_free_of_notes(names: Names) -> Bool {
+  every index in 0..names.count() { is_free_of_notes(names.spelling(index)) }
+}
+
+// Every # has a digit straight after it.
+spec fn is_free_of_notes(name: [u8]) -> Bool {
+  every at in 0..name.size {
+    if name[at] == '#' { at + 1 < name.size and '0' <= name[at + 1] <= '9' }
+  }
+}
 
 spec fn count_of(company: Company, kind: Kind) -> Int {
   match kind {

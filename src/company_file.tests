@@ -128,3 +128,35 @@ test "no line is lost, however the one before it ends" (seed: u64) {
     }
   }
 }
+
+test "a note never changes the company, wherever it starts in a performer's line" (seed: u64) {
+  lines = Troupe.random(seed, 1, 4).file().lines().map(line => "{line}")
+  for index, line in lines {
+    if not line.starts_with("performer") { continue }
+    others = (lines[..index] + lines[index + 1..]).join("\n")
+
+    // The rest of the line becomes part of the note. One that begins with a digit is a name.
+    for at in 0..=line.size {
+      for note in [" # learning", "#learning", " # 3 more weeks", "## ", " # "] {
+        (kept, rest) = (line[..at], line[at..])
+        expect_harmless_or_refused("{others}\n{kept}", "{others}\n{kept}{note}{rest}")
+      }
+    }
+  }
+}
+
+// The first and last digits, their neighbors, digits of other kinds, and what can come between.
+const name_parts: List<Text> = ["#", "0", "9", "/", ";", "２", "٢", "a", " ", "\u{200b}"]
+
+test "a name is refused for a # just when it's a performer's, and no digit follows" {
+  name = unicode.trim("B{each(name_parts)}#{each(name_parts)}{each(name_parts)}")
+  has_note = name.replace("#0", "0").replace("#9", "9").has('#')
+  outcome = refusal("role Mate\nperformer {name}: *Mate")
+  expect if has_note {
+    outcome.starts_with("2: a comment has to be")
+  } else {
+    outcome == "accepted"
+  }
+
+  expect refusal("scene {name}\nrole {name}: {name}\nperformer Ada: *{name}") == "accepted"
+}
