@@ -4,7 +4,6 @@
 - **Where does the usual cast come from?** The spec repairs a casting, but its input doesn't list one. Here the file marks each role's usual performer with `*`, and is refused if a role has none.
 - **What are the scenes for?** The spec gives nobody two roles, so two roles that never meet on stage still need two people. Scenes never decide whether the show goes on. They say what to rehearse and what's at risk, and they break ties between lessons.
 - **What makes a lesson the most useful?** Here it's saving the most absences of one person, then of two, and so on, because smaller absences are far likelier. One total over all sizes could rank the lessons differently.
-- **Should a comment be allowed after a name?** Here `#` can be part of a name, as in Swing #2. So `performer Bo # learning: Mate` is someone called "Bo # learning" who knows Mate, and `risks` counts on them. Reading `#` as the start of a comment, or refusing it, would rule out such names.
 - **Should names that are merely alike be refused?** Here Zoe and Zoë are two people, and so are two names that differ by a Latin and a Cyrillic letter of the same shape. If they're really one person, she can be cast in place of herself. Refusing them would also turn away some real pairs of names.
 
 ## Rules that must always hold
@@ -14,11 +13,12 @@
 4. Nobody is moved when nobody is absent, and otherwise as few roles as possible change hands.
 5. No dangerous combination of up to four people is left off the list.
 6. The lesson that I'm told to teach saves as many absences as it says, and no other lesson does better.
+7. A file is never accepted with a `#` in a performer's name, unless a digit from 0 to 9 comes straight after it.
 
 ## Other rules
 - Names match regardless of case, spacing, invisible characters, and how an accent, a quote or a hyphen was typed. Turkish dotted and dotless i count as one letter. Two performers, roles or scenes can't have names that match.
 - A name needs something visible. It can't have a comma, a star or a control character, and only a scene's can have a colon.
-- The file's lines can come in any order, and names are printed in the order that they were declared. A comment has to be a whole line.
+- The file's lines can come in any order, and names are printed in the order that they were declared.
 - Lines end with LF or CR LF. Any other line break inside a line is refused, even in a comment.
 - A scene or a role has to be declared on a line of its own, so that a misspelling is refused. So is a file with no roles.
 - A role can have no scenes, and a performer no roles. But if a performer's line has no colon and ends in a role, it's refused as a likely slip. Someone called Sam King, in a show that has a King, is written `performer Sam King:`.

@@ -39,6 +39,8 @@ There can be up to 64 scenes, 64 roles and 64 performers. A role lists its scene
     performer Bo: *Mate, Captain
     performer Cy: Mate
 
+A comment has to be a whole line. So that a note isn't taken for part of a name, every `#` in a performer's name must have a digit from 0 to 9 straight after it. `Swing #2` is a name, and a file with `performer Bo # learning: Mate` is refused. A note that begins with a digit, as in `Bo #2nd cover`, is still read as part of the name. The name of a role or a scene can have a `#` anywhere.
+
 ## Speed
 Each set of performers, roles or scenes is one 64-bit word. With 64 performers there are 679,120 sets of up to four absences. These times are for a company of 12 leads, 36 in the ensemble, 4 standbys and 12 swings, like the twenty that slow/load.sh runs. Each command uses one core, and about 1 MB of memory.
 
@@ -56,6 +58,7 @@ A *cover* fills each role once with someone present who knows it, and gives nobo
 
 **Proved,** for every company
 - Every file that's accepted gives a usual cast that's a cover.
+- In a file that's accepted, every `#` in a performer's name has a digit straight after it.
 - For any absences, the search gives a cover or a true failure, and never fails its own checks. When there's a failure, no cast at all could perform the show.
 - Nobody is moved when nobody is absent. Otherwise no cover has fewer roles change hands than the one that's chosen.
 - Each sheet that `sheets` writes after the usual cast is, byte for byte, the wording in src/wording.stet of a cover or a true failure, for the absences in its heading. That includes its list of scenes. It holds for the sheets that are cut from a draft, and for those that are worded plainly because a name is long.
@@ -75,6 +78,7 @@ A *cover* fills each role once with someone present who knows it, and gives nobo
 
 **Only tested,** mostly against a plain model in src/model.tests
 - Reading the file and the absent people's names. That includes matching a name however it was typed, and that a mistyped colon, comma or line ending is refused or harmless.
+- That a note in a performer's line is refused or harmless unless it begins with a digit, and that names such as `Swing #2` and `Prelude in C#` are accepted.
 - The exit codes, and the words and tables of the answers above. The sheet that `cover` prints is read back and checked against the model.
 - `sheets` has one sheet for each set of absences, in order, with the same cast as `cover` gives. Its printed sheets are also read back and checked against the model.
 - The number of sets of each size in the table of `risks`, and the order of its list.

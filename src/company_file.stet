@@ -74,6 +74,7 @@ fn check_is_one_line(line: Str, line_number: Int) {
 
 fn declare(edit company: Company, line: Str, line_number: Int) -> Entry {
   claim company.learned == old company.learned
+  claim if are_free_of_notes(old company.performers) { are_free_of_notes(company.performers) }
   claim if succeeds {
     result.index == count_of(old company, result.kind) and every kind: Kind {
       count_of(company, kind) == count_of(old company, kind) + Int(kind == result.kind)
@@ -88,6 +89,7 @@ fn declare(edit company: Company, line: Str, line_number: Int) -> Entry {
   rest = line[keyword.size..]
   (padded_name, list) = if kind is :scene { (rest, none) } else { rest.cut(':') }
   name = unicode.trim(padded_name)
+  if kind is :performer { check_has_no_note(name, line_number) }
   check_name(name, line_number)
 
   index = match kind {
@@ -114,6 +116,18 @@ fn check_name(name: Str, line_number: Int) {
 
   if name.chars.any(char => char.is_unsafe_to_print()) {
     fail mistake(line_number, "a name can't have a tab or another control character")
+  }
+}
+
+// Otherwise "performer Bo # learning: Mate" would be someone who knows Mate. "Swing #2" is a name.
+fn check_has_no_note(name: Str, line_number: Int) {
+  claim succeeds == is_free_of_notes(name.bytes)
+
+  for at, byte in name.bytes {
+    if byte == '#' and name.get(at + 1) is not some('0'..='9') {
+      rule = "a # in a performer's name needs a digit straight after it"
+      fail mistake(line_number, "a comment has to be a whole line, and {rule}")
+    }
   }
 }
 

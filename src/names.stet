@@ -15,6 +15,8 @@ pub fn Names.new() -> Names { Names { spellings: [], by_spelling: Map(), by_key:
 
 pub fn Names.add(edit self, name: Str) -> Index {
   claim if succeeds { result == (old self).count() and @count() == result + 1 }
+  claim if succeeds { @spelling(result) == name.bytes }
+  claim every index in 0..(old self).count() { @spelling(index) == (old self).spelling(index) }
 
   key = key_of(name)
   if key.is_empty() { fail NameError.blank }
