@@ -31,3 +31,10 @@ expect_text err 'no such file or folder'
 
 expect_exit 0 "$PROGRAM" --help
 expect_text out usage
+
+to_full_disk() { "$PROGRAM" "$@" > /dev/full; }
+to_closed_output() { "$PROGRAM" "$@" >&-; }
+
+expect_exit 2 to_full_disk --help
+expect_exit 2 to_full_disk cover --help
+expect_exit 2 to_closed_output --help
