@@ -35,6 +35,24 @@ expect_text out usage
 to_full_disk() { "$PROGRAM" "$@" > /dev/full; }
 to_closed_output() { "$PROGRAM" "$@" >&-; }
 
-expect_exit 2 to_full_disk --help
-expect_exit 2 to_full_disk cover --help
-expect_exit 2 to_closed_output --help
+# Checks that a command line prints something, and exits with 2 and a reason when it can't.
+expect_loss_is_reported() {
+  "$PROGRAM" "$@" > out || true
+  [ -s out ] || { echo "$*: printed nothing"; exit 1; }
+  for lose_output in to_full_disk to_closed_output; do
+    expect_exit 2 "$lose_output" "$@"
+    expect_text err 'standard output'
+  done
+}
+
+# The commands are taken from the help, so that a new one is tried too.
+commands=$("$PROGRAM" --help | awk '/^  [a-z]+ FILE/ { print $1 }')
+[ -n "$commands" ] || { echo "the help lists no commands"; exit 1; }
+for command in $commands; do
+  expect_loss_is_reported "$command" show
+  expect_loss_is_reported "$command" --help
+  expect_loss_is_reported "$command" show -h
+  expect_loss_is_reported help "$command"
+done
+
+for help in --help -h help; do expect_loss_is_reported "$help"; done
