@@ -79,7 +79,7 @@ A *cover* fills each role once with someone present who knows it, and gives nobo
 **Only tested,** mostly against a plain model in src/model.tests
 - Reading the file and the absent people's names. That includes matching a name however it was typed, and that a mistyped colon, comma or line ending is refused or harmless.
 - That a note in a performer's line is refused or harmless unless it begins with a digit, and that names such as `Swing #2` and `Prelude in C#` are accepted.
-- The exit codes, and the words and tables of the answers above. The sheet that `cover` prints is read back and checked against the model.
+- The exit codes, including that of an answer or help that can't be written, and the words and tables of the answers above. The sheet that `cover` prints is read back and checked against the model.
 - `sheets` has one sheet for each set of absences, in order, with the same cast as `cover` gives. Its printed sheets are also read back and checked against the model.
 - The number of sets of each size in the table of `risks`, and the order of its list.
 - How ties go: between lessons, and between equally good casts, where the search picks the same one as src/plain.tests.

@@ -54,9 +54,9 @@ table Outcome | exit_code: u8 {
 type BadInput { message: Text }
 
 fn main() -> u8 {
-  command = cli.read<Command>("showgo") catch error { return cli.report(error) }
-  outcome = run(command) catch error {
+  outcome = run() catch error {
     return match error {
+      cli.Error(misuse) => cli.report(misuse)
       BadInput(bad) =>
         io.report(Outcome.bad_input.exit_code, "showgo: {system.unquoted_line(bad.message)}")
       io.Error(reason) => io.report(Outcome.bad_input.exit_code, "showgo: {reason}")
@@ -66,7 +66,14 @@ fn main() -> u8 {
   outcome.exit_code
 }
 
-fn run(command: Command) -> Outcome {
+fn run() -> Outcome {
+  // If cli printed the help itself, a failure to write it would exit with 101.
+  command = cli.read<Command>("showgo", prints_help: false) catch error {
+    if error.reason is not :help { fail error }
+    print(error.help.map(line => "{line}\n").join(""))
+    return :fine
+  }
+
   match command {
     :cover(file, names) => print_cover(load(file), names)
     :sheets(file, options) => print_sheets(load(file), options.up_to)

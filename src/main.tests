@@ -278,6 +278,20 @@ test "a note on a line of its own is a comment" with scenarios {
   })
 }
 
+test "the help is that of the command that was named" with scenarios {
+  with_tool(() => {
+    expect run_command("risks --help") == CommandResult {
+      stdout: """
+        usage: showgo risks [options] FILE
+        list the combinations of absences that would cancel the show
+          -n, --up-to N  the most people who are out at once (1 to 4) (4 by default)
+          -h, --help
+
+        """,
+    }
+  })
+}
+
 test "a reader that goes away ends the tool with 141" with scenarios {
   with_tool(() => {
     process = start_command("cover show")
