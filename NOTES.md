@@ -1,10 +1,7 @@
 # Notes
 
 ## Open questions
-- **Where does the usual cast come from?** The spec repairs a casting, but its input doesn't list one. Here the file marks each role's usual performer with `*`, and is refused if a role has none.
-- **What are the scenes for?** The spec gives nobody two roles, so two roles that never meet on stage still need two people. Scenes never decide whether the show goes on. They say what to rehearse and what's at risk, and they break ties between lessons.
-- **What makes a lesson the most useful?** Here it's saving the most absences of one person, then of two, and so on, because smaller absences are far likelier. One total over all sizes could rank the lessons differently.
-- **Should names that are merely alike be refused?** Here Zoe and Zoë are two people, and so are two names that differ by a Latin and a Cyrillic letter of the same shape. If they're really one person, she can be cast in place of herself. Refusing them would also turn away some real pairs of names.
+None.
 
 ## Rules that must always hold
 1. A cover sheet fills each role once, with someone who is present and knows it.
@@ -16,6 +13,10 @@
 7. A file is never accepted with a `#` in a performer's name, unless a digit from 0 to 9 comes straight after it.
 
 ## Other rules
+- A star marks the usual cast, and a role with no star is refused.
+- Nobody plays two roles, even two that share no scene. So scenes never decide whether the show goes on.
+- Lessons are ranked by the absences of one person that they save, then of two, and so on.
+- Names that are merely alike, such as Zoe and Zoë, are two people. So are two that differ by a Latin and a Cyrillic letter of the same shape.
 - Names match regardless of case, spacing, invisible characters, and how an accent, a quote or a hyphen was typed. Turkish dotted and dotless i count as one letter. Two performers, roles or scenes can't have names that match.
 - A name needs something visible. It can't have a comma, a star or a control character, and only a scene's can have a colon.
 - The file's lines can come in any order, and names are printed in the order that they were declared.

@@ -41,6 +41,8 @@ There can be up to 64 scenes, 64 roles and 64 performers. A role lists its scene
 
 A comment has to be a whole line. So that a note isn't taken for part of a name, every `#` in a performer's name must have a digit from 0 to 9 straight after it. `Swing #2` is a name, and a file with `performer Bo # learning: Mate` is refused. A note that begins with a digit, as in `Bo #2nd cover`, is still read as part of the name. The name of a role or a scene can have a `#` anywhere.
 
+Names that are merely alike, such as Zoe and Zoë, are two people. So spell each person's name one way, or she could be cast in place of herself.
+
 ## Speed
 Each set of performers, roles or scenes is one 64-bit word. With 64 performers there are 679,120 sets of up to four absences. These times are for a company of 12 leads, 36 in the ensemble, 4 standbys and 12 swings, like the twenty that slow/load.sh runs. Each command uses one core, and about 1 MB of memory.
 

@@ -201,6 +201,23 @@ test "someone who is listed twice can't stand in for herself" with scenarios {
   })
 }
 
+test "names that are merely alike are two people" with scenarios {
+  with_tool(() => {
+    write_file("alike", "role Mate\nperformer Zoe: *Mate\nperformer Zoë: Mate\n")
+    expect run_command("cover alike Zoe") == CommandResult {
+      stdout: """
+        Absent: Zoe
+        The show goes on.
+
+        Mate  Zoë  in place of Zoe
+
+        Scenes to rehearse: none
+
+        """,
+    }
+  })
+}
+
 test "a cover isn't lost for want of a colon" with scenarios {
   with_tool(() => {
     write_file("slip", "role Mate\nperformer Ada: *Mate\nperformer Bo Mate\n")
