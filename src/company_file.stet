@@ -23,7 +23,7 @@ pub fn parse(text: Str) -> Company {
   // Every file that's accepted has a whole usual cast, in which nobody has two roles.
   claim if succeeds { is_complete(result) }
 
-  // Nobody's name has a note in it, which would have been counted as a cover.
+  // No note is read as part of a performer's name, unless it begins with a digit.
   claim if succeeds { are_free_of_notes(result.performers) }
 
   var company = Company.new(), entries = List<Entry>()
