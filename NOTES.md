@@ -9,8 +9,11 @@ None.
 3. When the show can't go on, I'm told a group of roles that really has too few available performers. So it's never called off when it could have gone on.
 4. Nobody is moved when nobody is absent, and otherwise as few roles as possible change hands.
 5. No dangerous combination of up to four people is left off the list.
-6. The lesson that I'm told to teach saves as many absences as it says, and no other lesson does better.
+6. The lesson that I'm told to teach saves as many absences as it says, and no other allowed lesson does better.
 7. A file is never accepted with a `#` in a performer's name, unless a digit from 0 to 9 comes straight after it.
+8. Each row of a plan gives exactly the canceling sets that `risks` would count, had the lessons so far been learned.
+9. I'm never told to give a lesson that the file or my limits rule out, or that saves nothing, and none within them does better at that step.
+10. A learner line never counts as cover: `cover`, `sheets` and `risks` answer as they would without it.
 
 ## Other rules
 - A star marks the usual cast, and a role with no star is refused.
@@ -28,4 +31,8 @@ None.
 - The scenes to rehearse are those with a role that changes hands.
 - `sheets` begins with the whole usual cast, and after that lists only the roles that change hands. Each set gets the same cast as from `cover`. It exits with 0 even if some sets cancel the show.
 - `risks` groups the dangerous combinations by the roles that they leave short, beginning with the groups that the fewest absences endanger.
-- `teach` lists each role that's worth teaching, with its best pupil. A tie goes to the role with fewer scenes, then the pupil who knows fewer roles, then the earlier role and pupil in the file.
+- `teach` lists each role that's worth teaching, with its best allowed pupil. A tie goes to the role with fewer scenes, then the pupil who knows fewer roles, then the earlier role and pupil in the file. Learner lines count neither among the roles that a pupil knows, nor for that order.
+- Once a file has any learner line, even one with an empty list or only roles that are already known, the only allowed lessons are those that such lines list.
+- A learner line is refused if it has no colon, a star, or an undeclared performer or role, or is the second for its performer. Its name follows a performer's rules, including the one about `#`.
+- Each lesson of a plan is the one that `teach` would name if the earlier ones had been learned, leaving out pupils who've reached `--each`. Earlier lessons count among the roles that a pupil knows, for ties too, and a role can be taught to several pupils.
+- A plan's last line looks one lesson ahead. So it says that no further lesson would help even if two together would save a set.
