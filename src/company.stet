@@ -1,4 +1,4 @@
-// Who is in the company, which roles they know, and which scenes those roles are in.
+// Who is in the company, which roles they know or could learn, and which scenes those roles are in.
 import ./masks { Index, Mask, capacity, has }
 import ./names { Names }
 
@@ -12,6 +12,12 @@ pub type Scenes = Mask
 // Who plays each role. Entries past the last role mean nothing.
 pub type Cast = [Performer; capacity]
 
+// What the file's learner lines say.
+pub data Learners {
+  listed: Performers = 0,                           // those who have a line, even an empty one
+  by_role: [Performers; capacity] = [0; capacity],  // who could be taught it
+}
+
 // Who knows a role is stored both ways, so that a search can go either way.
 pub type Company {
   pub performers: Names = Names.new(),
@@ -21,6 +27,7 @@ pub type Company {
   pub readonly knowers: [Performers; capacity] = [0; capacity],  // by role
   pub appearances: [Scenes; capacity] = [0; capacity],           // by role
   pub readonly usual_cast: Cast = [0; capacity],
+  pub learners: Learners = Learners {},
 }
   claim every performer in 0..64 {
     every role in 0..64 {

@@ -4,10 +4,11 @@
 //     scene Storm
 //     role Captain: Harbor, Storm
 //     performer Ada: *Captain, Mate
+//     learner Ada: Cook
 //
-// A star marks the role that a performer usually plays.
+// A star marks the role that a performer usually plays. A learner could be taught the roles listed.
 import unicode
-import ./company { Company, Roles }
+import ./company { Company, Learners, Roles }
 import ./masks { Index, has }
 import ./names { Names }
 import ./verdict { can_play, has_no_strangers, is_complete }
@@ -19,6 +20,9 @@ type Kind = scene | role | performer
 // A line's list is kept as text until every name has been declared. It's none if there's no colon.
 type Entry { line_number: Int, kind: Kind, index: Index, list: Str? }
 
+// This declares nothing, so all that follows its keyword is kept as text.
+type LearnerLine { line_number: Int, rest: Str }
+
 pub fn parse(text: Str) -> Company {
   // Every file that's accepted has a whole usual cast, in which nobody has two roles.
   claim if succeeds { is_complete(result) }
@@ -26,12 +30,18 @@ pub fn parse(text: Str) -> Company {
   // No note is read as part of a performer's name, unless it begins with a digit.
   claim if succeeds { are_free_of_notes(result.performers) }
 
-  var company = Company.new(), entries = List<Entry>()
+  var company = Company.new(), entries = List<Entry>(), learner_lines = List<LearnerLine>()
   for at, raw_line in text.trim_prefix("\u{feff}").lines() {
     line = unicode.trim(raw_line)
     check_is_one_line(line, at + 1)
     if line.is_empty() or line.starts_with("#") { continue }
-    entries.push(declare(edit company, line, at + 1))
+    keyword = line[..line.find_in(blanks) else line.size]
+    rest = line[keyword.size..]
+    if keyword == "learner" {
+      learner_lines.push(LearnerLine { line_number: at + 1, rest })
+    } else {
+      entries.push(declare(edit company, keyword, rest, at + 1))
+    }
   }
 
   if company.roles.count() == 0 {
@@ -62,6 +72,7 @@ pub fn parse(text: Str) -> Company {
     }
   }
 
+  company.learners = read_learners(company, learner_lines)
   company
 }
 
@@ -72,7 +83,7 @@ fn check_is_one_line(line: Str, line_number: Int) {
   }
 }
 
-fn declare(edit company: Company, line: Str, line_number: Int) -> Entry {
+fn declare(edit company: Company, keyword: Str, rest: Str, line_number: Int) -> Entry {
   claim company.learned == old company.learned
   claim if are_free_of_notes(old company.performers) { are_free_of_notes(company.performers) }
   claim if succeeds {
@@ -81,12 +92,10 @@ fn declare(edit company: Company, line: Str, line_number: Int) -> Entry {
     }
   }
 
-  keyword = line[..line.find_in(blanks) else line.size]
   kind = Kind.from_name(keyword)
-    else fail mistake(line_number, "a line has to begin with scene, role or performer")
+    else fail mistake(line_number, "a line has to begin with scene, role, performer or learner")
 
   // A scene has no list, so its name can have a colon, as in "Act 1: Storm".
-  rest = line[keyword.size..]
   (padded_name, list) = if kind is :scene { (rest, none) } else { rest.cut(':') }
   name = unicode.trim(padded_name)
   if kind is :performer { check_has_no_note(name, line_number) }
@@ -132,7 +141,7 @@ fn check_has_no_note(name: Str, line_number: Int) {
 }
 
 fn read_appearances(edit company: Company, entry: Entry) {
-  for item in entry.items() {
+  for item in items_in(entry.list else "") {
     scene = look_up(company.scenes, :scene, item, entry.line_number)
     company.appearances[entry.index] |= masks.only(scene)
   }
@@ -154,7 +163,7 @@ fn read_learned_roles(edit company: Company, edit cast_roles: Roles, entry: Entr
 
   if entry.list is none { check_no_colon_is_missing(company, entry) }
 
-  items = entry.items()
+  items = items_in(entry.list else "")
   if items.count(item => item.starts_with("*")) > 1 {
     fail mistake(entry.line_number, "a performer can have only one usual role")
   }
@@ -185,10 +194,37 @@ fn check_no_colon_is_missing(company: Company, entry: Entry) {
   fail mistake(entry.line_number, "{company.roles.name(role)} is a role: {advice}")
 }
 
-fn Entry.items(self) -> List<Str> {
-  (@list else "").split(',')
-    .map(item => unicode.trim(item))
-    .into_filtered(item => not item.is_empty())
+// This can't change the company, so a learner line never counts as cover.
+fn read_learners(company: Company, lines: [LearnerLine]) -> Learners {
+  var learners = Learners {}
+  for line in lines {
+    (padded_name, after_colon) = line.rest.cut(':')
+    name = unicode.trim(padded_name)
+    check_has_no_note(name, line.line_number)
+    check_name(name, line.line_number)
+    list =
+      after_colon else fail mistake(line.line_number, "a learner's name needs a colon after it")
+    if list.has('*') {
+      fail mistake(line.line_number, "a learner line can't have a star")
+    }
+
+    pupil = look_up(company.performers, :performer, name, line.line_number)
+    if has(learners.listed, pupil) {
+      fail mistake(line.line_number, "there is already a learner line for {name}")
+    }
+
+    learners.listed |= masks.only(pupil)
+    for item in items_in(list) {
+      role = look_up(company.roles, :role, item, line.line_number)
+      learners.by_role[role] |= masks.only(pupil)
+    }
+  }
+
+  learners
+}
+
+fn items_in(list: Str) -> List<Str> {
+  list.split(',').map(item => unicode.trim(item)).into_filtered(item => not item.is_empty())
 }
 
 fn look_up(names: Names, kind: Kind, name: Str, line_number: Int) -> Index {

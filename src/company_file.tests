@@ -6,6 +6,7 @@ const small = """
   performer Ada Quill: *Captain, mate
   performer Bo:  Captain , * Mate,
   performer New Hire
+  learner new  hire: mate , Captain,
 
   role Captain: Harbor, Act 2: Storm
   role Mate: Act 2: Storm
@@ -27,13 +28,56 @@ test "a file becomes masks" {
   expect company.scenes.list(company.scenes_with(0b10)) == "Act 2: Storm"
 }
 
+test "a learner line can come anywhere, and is read as a performer's is" {
+  learners = parse("learner\tBO :\n" + small + "\nlearner Ada Quill: Mate, Mate").learners
+  expect learners.listed == 0b111 and learners.by_role[..3] == [0b100, 0b101, 0]
+}
+
+test "learner lines say who could learn what, and change nothing else" (seed: u64) {
+  plain = Troupe.random(seed, 1, 64)
+  troupe = plain.with_learners(seed)
+  var company = parse(troupe.file())
+  expect company.learners.listed == model.mask_of(troupe.learners.keys())
+  for role in 0..64 {
+    pupils = troupe.learners.keys().filter(pupil => troupe.learners[pupil].has(role))
+    expect company.learners.by_role[role] == model.mask_of(pupils)
+  }
+
+  company.learners = Learners {}
+  expect facts(company) == facts(parse(plain.file()))
+}
+
+test "a mistake in a learner line is explained" {
+  (line, message) = each(
+    ("learner", "a learner's name needs a colon after it"),
+    ("learner Bo", "a learner's name needs a colon after it"),
+    ("learner Bo Mate", "a learner's name needs a colon after it"),
+    ("learner Bo: *Mate", "a learner line can't have a star"),
+    ("learner Bo: Mate, *", "a learner line can't have a star"),
+    ("learner *Bo: Mate", "a name can't have a comma or a star, and a list follows a colon"),
+    ("learner Zed:", "there is no performer called \"Zed\""),
+    ("learner : Mate", "there is no performer called \"\""),
+    ("learner Ada: Mat", "there is already a learner line for Ada"),
+    ("learner Bo: Mate, Cook", "there is no role called \"Cook\""),
+  )
+  file = "learner ADA:\n{line}\nrole Mate\nperformer Ada: *Mate\nperformer Bo\n"
+  expect refusal(file) == "2: {message}"
+}
+
+test "a learner's name can't hold a note, even if it matches a performer's" {
+  file = "role Mate\nperformer Ada: *Mate\nperformer Swing #2\nlearner "
+  expect refusal(file + "swing #2: Mate") == "accepted"
+  name = each("Ada # next month", "Swing #\u{200b}2")
+  expect refusal(file + "{name}: Mate").starts_with("4: a comment has to be a whole line")
+}
+
 test "a file from Windows reads the same" {
   expect parse("\u{feff}" + small.replace("\n", "\r\n")).learned == parse(small).learned
 }
 
 test "a mistake is explained, with its line" {
   expect refusal("# nothing") == "0: there are no roles"
-  expect refusal("\nsinger Ada") == "2: a line has to begin with scene, role or performer"
+  expect refusal("\nsinger Ada") == "2: a line has to begin with scene, role, performer or learner"
   expect refusal("role") == "1: the name is missing"
   expect refusal("performer Ada *Mate")
     == "1: a name can't have a comma or a star, and a list follows a colon"
@@ -76,7 +120,8 @@ test "a damaged file is read or refused, and never panics" (position: u16, new_b
 fn facts(company: Company) -> (List<Text>, List<u64>) {
   names = [company.scenes, company.roles, company.performers].map(kind => kind.list(kind.all()))
   cast = company.usual_cast.map(performer => u64(performer))
-  (names, company.learned[..] + company.appearances[..] + cast)
+  learners = company.learners.by_role[..] + [company.learners.listed]
+  (names, company.learned[..] + company.appearances[..] + cast + learners)
 }
 
 // A slip that's accepted mustn't change the company.
@@ -86,7 +131,7 @@ fn expect_harmless_or_refused(meant: Str, typed: Str) {
 }
 
 test "a colon or a comma that's left out or mistyped never changes a list" (seed: u64) {
-  file = Troupe.random(seed, 1, 6).file()
+  file = Troupe.random(seed, 1, 6).with_learners(seed).file()
   for at, byte in file.bytes {
     // With no list after it, a mistyped colon is only an odd end to a name.
     if byte is not ':' | ',' or file[at + 2] == '\n' { continue }
@@ -129,10 +174,10 @@ test "no line is lost, however the one before it ends" (seed: u64) {
   }
 }
 
-test "a note never changes the company, wherever it starts in a performer's line" (seed: u64) {
-  lines = Troupe.random(seed, 1, 4).file().lines().map(line => "{line}")
+test "a note never changes the company, wherever it starts in a person's line" (seed: u64) {
+  lines = Troupe.random(seed, 1, 4).with_learners(seed).file().lines().map(line => "{line}")
   for index, line in lines {
-    if not line.starts_with("performer") { continue }
+    if not line.starts_with("performer") and not line.starts_with("learner") { continue }
     others = (lines[..index] + lines[index + 1..]).join("\n")
 
     // The rest of the line becomes part of the note. One that begins with a digit is a name.

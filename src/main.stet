@@ -21,8 +21,11 @@ import ./verdict { is_complete }
 //     role Captain: Storm
 //     performer Ada: *Captain
 //     performer Bo: Captain
+//     performer Cy
+//     learner Cy: Captain
 //
 // A star marks the role that a performer usually plays.
+// A learner line lists the roles that a performer could be taught.
 type Command =
   // print the cover sheet for when these people are out
   | cover(file: cli.File, absent: List<Text>)

@@ -3,9 +3,17 @@ import server/scenarios { CommandResult, run_command, start_command, write_file 
 
 const lighthouse: [u8] = embed "../examples/lighthouse.txt"
 
+const learner_lines = """
+  learner Gus: Keeper, Mate
+  learner Hana Ito: Daughter, Mate
+  learner Ivy: Daughter, Captain, Ghost
+
+  """
+
 fn with_tool(scene: fn()) {
   scenarios.run(main, autostart: false, () => {
     write_file("show", lighthouse)
+    write_file("learners", concat([lighthouse, learner_lines]))
     scene()
   })
 }
@@ -292,6 +300,35 @@ test "a note on a line of its own is a comment" with scenarios {
 
         """,
     }
+  })
+}
+
+test "a learner line never counts as cover" with scenarios {
+  with_tool(() => {
+    expect run_command("cover learners Bea Eve") == CommandResult {
+      exit_code: 1,
+      stdout: """
+        Absent: Bea, Eve
+        The show can't go on: 0 performers for 1 role.
+          Roles: Daughter
+          Available: nobody
+          Scenes at risk: Harbor, Tavern, Storm, Finale
+
+        """,
+    }
+
+    for command in ["sheets", "risks"] {
+      expect run_command("{command} learners -n 4") == run_command("{command} show -n 4")
+    }
+  })
+}
+
+test "every command refuses a second learner line for one performer" with scenarios {
+  with_tool(() => {
+    cast = "role Mate\nrole Cook\nperformer Ada: *Mate\nperformer Bo: *Cook\n"
+    write_file("twice", cast + "learner Bo: Mate\nlearner BO: Mate\n")
+    expect run_command("{each("cover", "sheets", "risks", "teach")} twice")
+      == refused("twice:6: there is already a learner line for BO")
   })
 }
 

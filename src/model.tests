@@ -3,9 +3,10 @@ import random
 
 // Performers, roles and scenes are numbers, and their names are p0, r0, s0 and so on.
 pub data Troupe {
-  learned: List<List<Int>>,      // by performer
-  usual: List<Int>,              // by role
-  appearances: List<List<Int>>,  // by role
+  learned: List<List<Int>>,               // by performer
+  usual: List<Int>,                       // by role
+  appearances: List<List<Int>>,           // by role
+  learners: Map<Int, List<Int>> = Map(),  // each learner line's performer and roles
 }
 
 const scene_count = 40
@@ -67,6 +68,19 @@ pub fn Troupe.sparse(seed: u64) -> Troupe {
   Troupe { learned, usual: copy order[..58], appearances: List.filled_by(58, role => [role % 4]) }
 }
 
+// Gives some performers a learner line, which may be empty or list roles that they know. Now and
+// then nobody gets one.
+pub fn Troupe.with_learners(self, seed: u64) -> Troupe {
+  var rng = random.new(~seed), troupe = self
+  (line_odds, role_odds) = (rng.below(5), 1 + rng.below(3))
+  for performer in 0..@learned.size {
+    if rng.below(4) >= line_odds { continue }
+    troupe.learners[performer] = @roles().filter(_ => rng.below(4) < role_odds)
+  }
+
+  troupe
+}
+
 fn some_of(items: [Int], count: Int, edit rng: random.Rng) -> List<Int> {
   var shuffled = copy items
   rng.shuffle(edit shuffled)
@@ -75,6 +89,7 @@ fn some_of(items: [Int], count: Int, edit rng: random.Rng) -> List<Int> {
 
 pub fn Troupe.file(self) -> Text {
   var text = ""
+  for performer, roles in @learners { text.add("learner p{performer}: {named("r", roles)}\n") }
   for scene in 0..scene_count { text.add("scene s{scene}\n") }
   for role, scenes in @appearances { text.add("role r{role}: {named("s", scenes)}\n") }
   for performer, roles in @learned {
