@@ -70,6 +70,19 @@ pub fn Company.set_usual_role(edit self, performer: Performer, role: Role) {
   @usual_cast[role] = performer
 }
 
+pub fn Company.has_learner_lines(self) -> Bool { @learners.listed != 0 }
+
+// Once a file has any learner line, the only allowed lessons are those that such lines list.
+pub spec fn Company.allows(self, pupil: Performer, role: Role) -> Bool {
+  pupil < @performers.count() and (@learners.listed == 0 or has(@learners.by_role[role], pupil))
+}
+
+pub fn Company.allowed_pupils(self, role: Role) -> Performers {
+  claim every pupil: Performer { has(result, pupil) == @allows(pupil, role) }
+
+  if @has_learner_lines() { @performers.all() & @learners.by_role[role] } else { @performers.all() }
+}
+
 // Returns everyone who knows at least one of the roles.
 pub fn Company.knowers_of(self, roles: Roles) -> Performers {
   claim every performer in 0..64 {

@@ -40,7 +40,7 @@ pub inline fn Counters.increment(edit self, chosen: Mask) {
 
 // Returns the highest count among some of the counters, and which of them have it.
 pub fn Counters.highest(self, among: Mask) -> (Int, Mask) {
-  claim among == 0 or result.1 != 0
+  claim if among == 0 { result.0 == 0 } else { result.1 != 0 }
   claim every index in 0..64 {
     has(result.1, index) == (has(among, index) and @of(index) == result.0)
       and (not has(among, index) or @of(index) <= result.0)
@@ -48,7 +48,7 @@ pub fn Counters.highest(self, among: Mask) -> (Int, Mask) {
 
   var count = 0, leaders = among
   for plane, bits in reverse @planes {
-    invariant is_within(leaders, among) and (among == 0 or leaders != 0)
+    invariant is_within(leaders, among) and if among == 0 { count == 0 } else { leaders != 0 }
     invariant every index in 0..64 {
       if has(leaders, index) {
         count_from(@planes, plane, index) == count

@@ -17,7 +17,8 @@ part proofs/lessons
 // those of two, and so on.
 pub data Lesson { role: Role, pupil: Performer, saves: List<Int> }
 
-// There's one lesson for each role that's worth teaching, with its best pupil. The best is first.
+// There's one lesson for each role that's worth teaching, with its best allowed pupil. The best is
+// first.
 pub data Advice { lessons: List<Lesson>, is_ever_canceled: Bool }
 
 // How many sets of one size cancel the show, and wouldn't after the lesson.
@@ -33,10 +34,10 @@ spec fn saved_of(company: Company, sets: [Performers], role: Role, pupil: Perfor
   sets.count(set => can_go_on(company.taught(pupil, role), set))
 }
 
-// The lesson is one that the company could give, and it saves what it says.
+// The lesson is one that the file allows, and it saves what it says.
 spec fn Lesson.is_true(self, company: Company, up_to: Int) -> Bool {
   @role < company.roles.count()
-    and @pupil < company.performers.count()
+    and company.allows(@pupil, @role)
     and @saves.size == up_to
     and ties(company, @role, @pupil, @saves, up_to)
 }
@@ -57,7 +58,7 @@ spec fn beats(company: Company, role: Role, pupil: Performer, saves: [Int]) -> B
 
 spec fn no_pupil_beats(company: Company, role: Role, saves: [Int]) -> Bool {
   every pupil: Performer {
-    if pupil < company.performers.count() { not beats(company, role, pupil, saves) }
+    if company.allows(pupil, role) { not beats(company, role, pupil, saves) }
   }
 }
 
@@ -65,8 +66,7 @@ spec fn is_worth_teaching(company: Company, up_to: Int, role: Role) -> Bool {
   opaque
 
   any pupil: Performer {
-    pupil < company.performers.count()
-      and any at in 0..up_to { saved(company, at + 1, role, pupil) > 0 }
+    company.allows(pupil, role) and any at in 0..up_to { saved(company, at + 1, role, pupil) > 0 }
   }
 }
 
@@ -75,7 +75,7 @@ pub fn advise(company: Company, up_to: AbsenceSize) -> Advice {
   claim result.is_ever_canceled
     == any size in 1..up_to + 1 { canceling_sets(company, size).size > 0 }
 
-  // Each lesson saves as many sets as it says, and has its role's best pupil.
+  // Each lesson saves as many sets as it says, and has its role's best allowed pupil.
   claim every lesson in result.lessons {
     lesson.is_true(company, up_to) and no_pupil_beats(company, lesson.role, lesson.saves)
   }
@@ -86,12 +86,15 @@ pub fn advise(company: Company, up_to: AbsenceSize) -> Advice {
       == any lesson in result.lessons { lesson.role == role }
   }
 
-  // No lesson, listed or not, does better than the first.
+  // No allowed lesson, listed or not, does better than the first.
   claim if result.lessons.first() is some(best) {
     every role in 0..company.roles.count() { no_pupil_beats(company, Role(role), best.saves) }
   }
 
-  var contests = List.filled(company.roles.count(), Contest { leaders: company.performers.all() })
+  var contests = List.filled_by(company.roles.count(), role => {
+    Contest { leaders: company.allowed_pupils(Role(role)) }
+  })
+
   var is_ever_canceled = false
   proof everyone_starts_level(company, contests)
   for size in 1..up_to + 1 {
@@ -286,8 +289,15 @@ pub fn Advice.describe(self, company: Company) -> Text {
     return "No lesson is needed: the show goes on in every case.\n"
   }
 
-  best = @lessons.first()
-    else return "No lesson would help: the show is only canceled when there are more roles than people.\n"
+  best = @lessons.first() else {
+    reason = if company.has_learner_lines() {
+      "none that the file allows would save a set of absences"
+    } else {
+      "the show is only canceled when there are more roles than people"
+    }
+
+    return "No lesson would help: {reason}.\n"
+  }
 
   var heading: List<Text> = ["Role", "Pupil", "Scenes"]
   for size in 1..=best.saves.size { heading.push("{size} out") }

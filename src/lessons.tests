@@ -37,6 +37,7 @@ fn model_advice(troupe: Troupe, up_to: Int) -> Advice {
 }
 
 fn best_by_role(troupe: Troupe, take all: List<Lesson>) -> List<Lesson> {
+  all.retain(lesson => troupe.allows(lesson.pupil, lesson.role))
   all.sort_with((a, b) => model_is_better(troupe, a, b))
 
   var lessons = List<Lesson>()
@@ -49,13 +50,13 @@ fn best_by_role(troupe: Troupe, take all: List<Lesson>) -> List<Lesson> {
 }
 
 test "the advice is what trying every lesson finds" (seed: u64, up_to: AbsenceSize) {
-  troupe = Troupe.random(seed, 1, 8)
+  troupe = each(Troupe.random(seed, 1, 8), Troupe.random(seed, 1, 8).with_learners(seed))
   company = company_file.parse(troupe.file())
   advice = advise(company, up_to)
   expect advice == model_advice(troupe, up_to)
 
   // The reason that `describe` gives when no lesson helps is true.
-  if advice.lessons.is_empty() {
+  if advice.lessons.is_empty() and troupe.learners.is_empty() {
     for size in 1..=up_to {
       for absent in troupe.absences(size) {
         expect troupe.goes_on(absent) or troupe.learned.size - size < troupe.usual.size
@@ -95,9 +96,13 @@ test "in a full company, no lesson does better than those that are advised" {
   set_time_limit(120s)
   (troupe, up_to) =
     each((Troupe.musical(1), 4), (Troupe.sparse(2), 3), (Troupe.random(3, 64, 64), 1))
-  company = company_file.parse(troupe.file())
-  lessons = advise(company, up_to).lessons
-  expect lessons.size > 0 and lessons == best_by_role(troupe, every_lesson(company, up_to))
+  all = every_lesson(company_file.parse(troupe.file()), up_to)
+  with_learners = troupe.with_learners(1)
+  expect with_learners.learners.size > 0
+  for variant in [troupe, with_learners] {
+    lessons = advise(company_file.parse(variant.file()), up_to).lessons
+    expect lessons.size > 0 and lessons == best_by_role(variant, all)
+  }
 }
 
 test "a tie goes to the shorter role, and to the pupil who knows less" {

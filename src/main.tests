@@ -181,6 +181,39 @@ test "the best lesson is named, or the reason that there is none" with scenarios
   })
 }
 
+test "with learner lines, only the lessons that they list are advised" with scenarios {
+  with_tool(() => {
+    others = "learner Gus: Keeper, Mate\nlearner Ivy: Daughter, Captain, Ghost\n"
+    write_file("mixed", concat(["learner hana  ito: daughter, Mate\n", lighthouse, others]))
+    expect run_command("teach mixed --up-to 3") == CommandResult {
+      stdout: """
+        Teach Daughter to Hana Ito.
+
+        The sets of absences that each lesson would save, if it were the only one:
+        Role      Pupil     Scenes  1 out  2 out  3 out
+        Daughter  Hana Ito       4      0      1      5
+        Ghost     Ivy            1      0      0      1
+        Captain   Ivy            3      0      0      1
+        Keeper    Gus            4      0      0      1
+
+        """,
+    }
+  })
+}
+
+test "a learner line that offers nothing still rules out every other lesson" with scenarios {
+  with_tool(() => {
+    lines = each("learner Gus: Mate\nlearner Ada:\n", "learner Gus: Mate\n", "learner Ada:\n")
+    write_file("closed", concat([lighthouse, lines]))
+    expect run_command("teach closed --up-to 2") == CommandResult {
+      stdout: "No lesson would help: none that the file allows would save a set of absences.\n",
+    }
+
+    expect run_command("teach closed --up-to 1")
+      == CommandResult { stdout: "No lesson is needed: the show goes on in every case.\n" }
+  })
+}
+
 test "bad input is refused with 2" with scenarios {
   with_tool(() => {
     write_file("typo", "role Mate\nperformer Ada: *Mat\n")

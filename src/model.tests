@@ -109,6 +109,11 @@ pub fn numbers_in(line: Str) -> List<Int> {
 
 pub fn Troupe.roles(self) -> List<Int> { numbers(@usual.size) }
 
+pub fn Troupe.allows(self, pupil: Int, role: Int) -> Bool {
+  is_listed = @learners.get(pupil) is some(roles) and roles.has(role)
+  (is_listed or @learners.is_empty()) and not @learned[pupil].has(role)
+}
+
 pub fn Troupe.available(self, roles: [Int], absent: [Int]) -> List<Int> {
   numbers(@learned.size).filter(performer => {
     not absent.has(performer) and roles.any(role => @learned[performer].has(role))

@@ -202,14 +202,22 @@ proof fn skipping_them_all(
 
 // Choosing.
 
-// The leaders save what the contest says, and nobody does better.
+// The leaders save what the contest says, and no allowed pupil does better. A role that nobody may
+// learn has no leaders, and saves nothing.
 spec fn Contest.is_fair(self, company: Company, role: Role) -> Bool {
   opaque
 
-  @leaders != 0 and no_pupil_beats(company, role, @saves) and every pupil: Performer {
-    has(@leaders, pupil)
-      == (pupil < company.performers.count() and ties(company, role, pupil, @saves, @saves.size))
-  }
+  (@leaders != 0 or is_closed(company, role, @saves))
+    and no_pupil_beats(company, role, @saves)
+    and every pupil: Performer {
+      has(@leaders, pupil)
+        == (company.allows(pupil, role) and ties(company, role, pupil, @saves, @saves.size))
+    }
+}
+
+spec fn is_closed(company: Company, role: Role, saves: [Int]) -> Bool {
+  (every pupil: Performer { not company.allows(pupil, role) })
+    and every count in saves { count == 0 }
 }
 
 spec fn are_fair(company: Company, contests: [Contest], up_to: Int) -> Bool {
@@ -220,8 +228,8 @@ spec fn are_fair(company: Company, contests: [Contest], up_to: Int) -> Bool {
 
 proof fn everyone_starts_level(company: Company, contests: [Contest]) {
   require is_complete(company), contests.size == company.roles.count()
-  require every contest in contests {
-    contest.leaders == company.performers.all() and contest.saves.size == 0
+  require every role, contest in contests {
+    contest.leaders == company.allowed_pupils(Role(role)) and contest.saves.size == 0
   }
 
   claim are_fair(company, contests, 0)
@@ -233,7 +241,8 @@ proof fn narrowing_is_fair(scores: Scores, role: Role, before: Contest, after: C
   spec size = before.saves.size + 1
 
   require before.is_fair(company, role), scores.sets == canceling_sets(company, size)
-  require after.saves == before.saves + [most], before.leaders == 0 or after.leaders != 0
+  require after.saves == before.saves + [most],
+    if before.leaders == 0 { most == 0 } else { after.leaders != 0 }
   require every pupil in 0..64 {
     has(after.leaders, pupil) == (has(before.leaders, pupil) and counts.of(pupil) == most)
       and (not has(before.leaders, pupil) or counts.of(pupil) <= most)
@@ -245,8 +254,8 @@ proof fn narrowing_is_fair(scores: Scores, role: Role, before: Contest, after: C
 
   prove every pupil: Performer {
     has(after.leaders, pupil)
-        == (pupil < company.performers.count() and ties(company, role, pupil, after.saves, size))
-      and (pupil >= company.performers.count() or not beats(company, role, pupil, after.saves))
+        == (company.allows(pupil, role) and ties(company, role, pupil, after.saves, size))
+      and (not company.allows(pupil, role) or not beats(company, role, pupil, after.saves))
   }
 }
 
@@ -254,17 +263,17 @@ proof fn a_contest_shows_the_worth(company: Company, role: Role, contest: Contes
   require contest.is_fair(company, role)
   claim is_worth_teaching(company, contest.saves.size, role)
     == any count in contest.saves { count > 0 }
-  claim contest.leaders != 0 and no_pupil_beats(company, role, contest.saves)
+  claim if any count in contest.saves { count > 0 } { contest.leaders != 0 }
+  claim no_pupil_beats(company, role, contest.saves)
   claim every pupil: Performer {
     if has(contest.leaders, pupil) {
-      pupil < company.performers.count()
-        and ties(company, role, pupil, contest.saves, contest.saves.size)
+      company.allows(pupil, role) and ties(company, role, pupil, contest.saves, contest.saves.size)
     }
   }
 
   if every count in contest.saves { count <= 0 } {
     prove every pupil: Performer {
-      if pupil < company.performers.count() {
+      if company.allows(pupil, role) {
         ties(company, role, pupil, contest.saves, contest.saves.size)
       }
     } by {
@@ -308,7 +317,7 @@ proof fn the_first_is_unbeaten(company: Company, up_to: Int, lessons: [Lesson]) 
   require every lesson in lessons { not lessons[0].saves < lesson.saves }
   claim every role in 0..company.roles.count() {
     every pupil: Performer {
-      if lessons.size > 0 and pupil < company.performers.count() {
+      if lessons.size > 0 and company.allows(pupil, Role(role)) {
         not beats(company, Role(role), pupil, lessons[0].saves)
       }
     }
