@@ -19,7 +19,23 @@ pub data Lesson { role: Role, pupil: Performer, saves: List<Int> }
 
 // There's one lesson for each role that's worth teaching, with its best allowed pupil. The best is
 // first.
-pub data Advice { lessons: List<Lesson>, is_ever_canceled: Bool }
+pub data Advice {
+  lessons: List<Lesson>,
+  canceling: List<Int>,  // how many sets of each size cancel the show before any of them
+}
+
+pub fn Advice.is_ever_canceled(self) -> Bool { @canceling.any(count => count > 0) }
+
+// These are the counts of canceling sets that `risks` gives, for the sizes from 1 to `up_to`.
+pub spec fn are_canceling_counts(company: Company, up_to: Int, counts: [Int]) -> Bool {
+  counts.size == up_to
+    and every at in 0..counts.size { counts[at] == canceling_sets(company, at + 1).size }
+}
+
+// The file allows the lesson, and its pupil is among those who are being considered.
+spec fn is_open(company: Company, among: Performers, role: Role, pupil: Performer) -> Bool {
+  company.allows(pupil, role) and has(among, pupil)
+}
 
 // How many sets of one size cancel the show, and wouldn't after the lesson.
 spec fn saved(company: Company, size: Int, role: Role, pupil: Performer) -> Int {
@@ -34,10 +50,10 @@ spec fn saved_of(company: Company, sets: [Performers], role: Role, pupil: Perfor
   sets.count(set => can_go_on(company.taught(pupil, role), set))
 }
 
-// The lesson is one that the file allows, and it saves what it says.
-spec fn Lesson.is_true(self, company: Company, up_to: Int) -> Bool {
+// The lesson is open, and it saves what it says.
+spec fn Lesson.is_true(self, company: Company, among: Performers, up_to: Int) -> Bool {
   @role < company.roles.count()
-    and company.allows(@pupil, @role)
+    and is_open(company, among, @role, @pupil)
     and @saves.size == up_to
     and ties(company, @role, @pupil, @saves, up_to)
 }
@@ -56,62 +72,67 @@ spec fn beats(company: Company, role: Role, pupil: Performer, saves: [Int]) -> B
   }
 }
 
-spec fn no_pupil_beats(company: Company, role: Role, saves: [Int]) -> Bool {
+spec fn no_pupil_beats(company: Company, among: Performers, role: Role, saves: [Int]) -> Bool {
   every pupil: Performer {
-    if company.allows(pupil, role) { not beats(company, role, pupil, saves) }
+    if is_open(company, among, role, pupil) { not beats(company, role, pupil, saves) }
   }
 }
 
-spec fn is_worth_teaching(company: Company, up_to: Int, role: Role) -> Bool {
+spec fn is_worth_teaching(company: Company, among: Performers, up_to: Int, role: Role) -> Bool {
   opaque
 
   any pupil: Performer {
-    company.allows(pupil, role) and any at in 0..up_to { saved(company, at + 1, role, pupil) > 0 }
+    is_open(company, among, role, pupil)
+      and any at in 0..up_to { saved(company, at + 1, role, pupil) > 0 }
   }
 }
 
-pub fn advise(company: Company, up_to: AbsenceSize) -> Advice {
+// Considers the lessons that the file allows, for the pupils in `among`.
+pub fn advise(company: Company, among: Performers, up_to: AbsenceSize) -> Advice {
   proved require is_complete(company)
-  claim result.is_ever_canceled
-    == any size in 1..up_to + 1 { canceling_sets(company, size).size > 0 }
+  claim are_canceling_counts(company, up_to, result.canceling)
 
-  // Each lesson saves as many sets as it says, and has its role's best allowed pupil.
+  // Each lesson saves as many sets as it says, and has its role's best pupil of those considered.
   claim every lesson in result.lessons {
-    lesson.is_true(company, up_to) and no_pupil_beats(company, lesson.role, lesson.saves)
+    lesson.is_true(company, among, up_to)
+      and no_pupil_beats(company, among, lesson.role, lesson.saves)
   }
 
   // The roles that are listed are those that are worth teaching.
   claim every role in 0..company.roles.count() {
-    is_worth_teaching(company, up_to, Role(role))
+    is_worth_teaching(company, among, up_to, Role(role))
       == any lesson in result.lessons { lesson.role == role }
   }
 
-  // No allowed lesson, listed or not, does better than the first.
+  // No open lesson, listed or not, does better than the first.
   claim if result.lessons.first() is some(best) {
-    every role in 0..company.roles.count() { no_pupil_beats(company, Role(role), best.saves) }
+    every role in 0..company.roles.count() {
+      no_pupil_beats(company, among, Role(role), best.saves)
+    }
   }
 
   var contests = List.filled_by(company.roles.count(), role => {
-    Contest { leaders: company.allowed_pupils(Role(role)) }
+    Contest { leaders: company.allowed_pupils(Role(role)) & among }
   })
 
-  var is_ever_canceled = false
-  proof everyone_starts_level(company, contests)
+  var counts = List<Int>()
+  proof everyone_starts_level(company, among, contests)
   for size in 1..up_to + 1 {
     // Each role's leaders are its best pupils, going by the smaller sizes.
-    invariant are_fair(company, contests, size - 1)
+    invariant are_fair(company, among, contests, size - 1)
+    invariant are_canceling_counts(company, size - 1, counts)
 
     scores = Scores.of(company, size)
-    if scores.is_ever_canceled { is_ever_canceled = true }
-    scores.narrow(edit contests, proof_only(size))
+    counts.push(scores.canceling)
+    scores.narrow(edit contests, proof_only(among), proof_only(size))
   }
 
-  var lessons = winners(company, contests, proof_only(up_to))
+  var lessons = winners(company, proof_only(among), contests, proof_only(up_to))
   lessons.sort_by(lesson => merit(company, lesson))
   lessons.reverse()
   prove every lesson in lessons { not lessons[0].saves < lesson.saves }
-  proof the_first_is_unbeaten(company, up_to, lessons)
-  Advice { lessons, is_ever_canceled }
+  proof the_first_is_unbeaten(company, among, up_to, lessons)
+  Advice { lessons, canceling: counts }
 }
 
 // Small absences are the likeliest, so they count first. A tie goes to the role with fewer scenes
@@ -129,13 +150,18 @@ fn merit(company: Company, lesson: Lesson) -> (List<Int>, Int, Int, Int) {
 type Contest { leaders: Performers, saves: List<Int> = [] }
 
 // Returns a lesson for each role that's worth teaching.
-fn winners(company: Company, contests: [Contest], up_to: ProofOnly<Int>) -> List<Lesson> {
-  proved require are_fair(company, contests, up_to)
-  claim are_winners(company, up_to, result, company.roles.count())
+fn winners(
+  company: Company,
+  among: ProofOnly<Performers>,
+  contests: [Contest],
+  up_to: ProofOnly<Int>,
+) -> List<Lesson> {
+  proved require are_fair(company, among, contests, up_to)
+  claim are_winners(company, among, up_to, result, company.roles.count())
 
   var lessons = List<Lesson>()
   for role, contest in contests {
-    proof a_contest_shows_the_worth(company, Role(role), contest)
+    proof a_contest_shows_the_worth(company, among, Role(role), contest)
     if contest.saves.any(count => count > 0) {
       pupil = least_learned(company, contest.leaders)
       lessons.push(Lesson { role: Role(role), pupil, saves: contest.saves })
@@ -165,11 +191,11 @@ type ByRole = [Counters; capacity]  // with a counter for each pupil
 // What each lesson saves, of the sets of one size.
 type Scores {
   by_role: ByRole,
-  is_ever_canceled: Bool = false,
+  canceling: Int = 0,
   company: ProofOnly<Company>,
   sets: ProofOnly<List<Performers>> = proof_only([]),
 }
-  claim has_counted(@by_role, @company, @sets) and @is_ever_canceled == (@sets.size > 0)
+  claim has_counted(@by_role, @company, @sets) and @canceling == @sets.size
 
 inline fn Scores.of(company: Company, size: AbsenceSize) -> Scores {
   proved require is_complete(company)
@@ -182,13 +208,19 @@ inline fn Scores.of(company: Company, size: AbsenceSize) -> Scores {
 }
 
 // Keeps the leaders of each contest who save the most of these sets.
-fn Scores.narrow(self, edit contests: [Contest], size: ProofOnly<Int>) {
-  proved require are_fair(@company, contests, size - 1) and @sets == canceling_sets(@company, size)
-  claim are_fair(@company, contests, size)
+fn Scores.narrow(
+  self,
+  edit contests: [Contest],
+  among: ProofOnly<Performers>,
+  size: ProofOnly<Int>,
+) {
+  proved require are_fair(@company, among, contests, size - 1)
+    and @sets == canceling_sets(@company, size)
+  claim are_fair(@company, among, contests, size)
 
   for role in 0..contests.size {
     invariant every other in 0..contests.size {
-      contests[other].is_fair(@company, Role(other))
+      contests[other].is_fair(@company, among, Role(other))
         and contests[other].saves.size == if other < role { size } else { size - 1 }
     }
 
@@ -196,7 +228,7 @@ fn Scores.narrow(self, edit contests: [Contest], size: ProofOnly<Int>) {
     (most, leaders) = @by_role[role].highest(contests[role].leaders)
     contests[role].saves.push(most)
     contests[role].leaders = leaders
-    proof narrowing_is_fair(self, Role(role), before, contests[role], most)
+    proof narrowing_is_fair(self, among, Role(role), before, contests[role], most)
   }
 }
 
@@ -208,7 +240,7 @@ Scores is Tracker {
     proof absences.each_last_makes_a_set(casting, lasts)
     proof if spare == 0 { skipping_them_all(@by_role, @sets, casting, lasts) }
     if spare != 0 { score(edit @by_role, @sets, casting, spare, lasts) }
-    @is_ever_canceled = true
+    @canceling += lasts.count_ones()
     @sets = proof_only(@sets + canceling(casting.company, casting.absent, lasts, 1))
   }
 }
@@ -285,7 +317,7 @@ inline fn credit(edit by_role: ByRole, roles: Roles, pupils: Performers) {
 }
 
 pub fn Advice.describe(self, company: Company) -> Text {
-  if not @is_ever_canceled {
+  if not @is_ever_canceled() {
     return "No lesson is needed: the show goes on in every case.\n"
   }
 

@@ -24,16 +24,16 @@ fn model_is_better(troupe: Troupe, a: Lesson, b: Lesson) -> Bool {
     < (troupe.appearances[b.role].size, troupe.learned[b.pupil].size, b.role, b.pupil)
 }
 
-fn model_advice(troupe: Troupe, up_to: Int) -> Advice {
+pub fn model_advice(troupe: Troupe, among: [Int], up_to: Int) -> Advice {
   canceling = model.numbers(up_to)
     .flat_map(at => troupe.absences(at + 1))
     .filter(absent => not troupe.goes_on(absent))
   all = troupe.roles().flat_map(role => {
-    model.numbers(troupe.learned.size)
-      .map(pupil => model_lesson(troupe, canceling, up_to, role, pupil))
+    among.map(pupil => model_lesson(troupe, canceling, up_to, role, pupil))
   })
 
-  Advice { lessons: best_by_role(troupe, all), is_ever_canceled: not canceling.is_empty() }
+  counts = List.filled_by(up_to, at => canceling.count(absent => absent.size == at + 1))
+  Advice { lessons: best_by_role(troupe, all), canceling: counts }
 }
 
 fn best_by_role(troupe: Troupe, take all: List<Lesson>) -> List<Lesson> {
@@ -52,8 +52,8 @@ fn best_by_role(troupe: Troupe, take all: List<Lesson>) -> List<Lesson> {
 test "the advice is what trying every lesson finds" (seed: u64, up_to: AbsenceSize) {
   troupe = each(Troupe.random(seed, 1, 8), Troupe.random(seed, 1, 8).with_learners(seed))
   company = company_file.parse(troupe.file())
-  advice = advise(company, up_to)
-  expect advice == model_advice(troupe, up_to)
+  advice = advise(company, company.performers.all(), up_to)
+  expect advice == model_advice(troupe, model.numbers(troupe.learned.size), up_to)
 
   // The reason that `describe` gives when no lesson helps is true.
   if advice.lessons.is_empty() and troupe.learners.is_empty() {
@@ -63,6 +63,12 @@ test "the advice is what trying every lesson finds" (seed: u64, up_to: AbsenceSi
       }
     }
   }
+}
+
+test "a pupil who is left out makes way for the next best" (seed: u64, among: u8) {
+  troupe = each(Troupe.random(seed, 1, 8), Troupe.random(seed, 1, 8).with_learners(seed))
+  pupils = model.numbers(troupe.learned.size).filter(pupil => has(among, pupil))
+  expect advise(company_file.parse(troupe.file()), among, 3) == model_advice(troupe, pupils, 3)
 }
 
 // The model is too slow for a full company. So this gives each lesson, and asks `cover` again about
@@ -100,7 +106,7 @@ test "in a full company, no lesson does better than those that are advised" {
   with_learners = troupe.with_learners(1)
   expect with_learners.learners.size > 0
   for variant in [troupe, with_learners] {
-    lessons = advise(company_file.parse(variant.file()), up_to).lessons
+    lessons = advise(company_file.parse(variant.file()), masks.first(64), up_to).lessons
     expect lessons.size > 0 and lessons == best_by_role(variant, all)
   }
 }
@@ -118,6 +124,6 @@ test "a tie goes to the shorter role, and to the pupil who knows less" {
     performer Di: Cook
     performer Ed
     """)
-  expect advise(company, 1).lessons
+  expect advise(company, company.performers.all(), 1).lessons
     == [Lesson { role: 1, pupil: 4, saves: [1] }, Lesson { role: 0, pupil: 4, saves: [1] }]
 }

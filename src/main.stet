@@ -128,7 +128,7 @@ fn print_risks(company: Company, up_to: AbsenceSize) -> Outcome {
 fn print_advice(company: Company, up_to: AbsenceSize) -> Outcome {
   proved require is_complete(company)
 
-  print(lessons.advise(company, up_to).describe(company))
+  print(lessons.advise(company, company.performers.all(), up_to).describe(company))
   :fine
 }
 

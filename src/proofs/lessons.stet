@@ -202,45 +202,53 @@ proof fn skipping_them_all(
 
 // Choosing.
 
-// The leaders save what the contest says, and no allowed pupil does better. A role that nobody may
-// learn has no leaders, and saves nothing.
-spec fn Contest.is_fair(self, company: Company, role: Role) -> Bool {
+// The leaders save what the contest says, and no open lesson of the role does better. A role with
+// no open lesson has no leaders, and saves nothing.
+spec fn Contest.is_fair(self, company: Company, among: Performers, role: Role) -> Bool {
   opaque
 
-  (@leaders != 0 or is_closed(company, role, @saves))
-    and no_pupil_beats(company, role, @saves)
+  (@leaders != 0 or is_closed(company, among, role, @saves))
+    and no_pupil_beats(company, among, role, @saves)
     and every pupil: Performer {
       has(@leaders, pupil)
-        == (company.allows(pupil, role) and ties(company, role, pupil, @saves, @saves.size))
+        == (is_open(company, among, role, pupil)
+          and ties(company, role, pupil, @saves, @saves.size))
     }
 }
 
-spec fn is_closed(company: Company, role: Role, saves: [Int]) -> Bool {
-  (every pupil: Performer { not company.allows(pupil, role) })
+spec fn is_closed(company: Company, among: Performers, role: Role, saves: [Int]) -> Bool {
+  (every pupil: Performer { not is_open(company, among, role, pupil) })
     and every count in saves { count == 0 }
 }
 
-spec fn are_fair(company: Company, contests: [Contest], up_to: Int) -> Bool {
+spec fn are_fair(company: Company, among: Performers, contests: [Contest], up_to: Int) -> Bool {
   contests.size == company.roles.count() and every role in 0..contests.size {
-    contests[role].is_fair(company, Role(role)) and contests[role].saves.size == up_to
+    contests[role].is_fair(company, among, Role(role)) and contests[role].saves.size == up_to
   }
 }
 
-proof fn everyone_starts_level(company: Company, contests: [Contest]) {
+proof fn everyone_starts_level(company: Company, among: Performers, contests: [Contest]) {
   require is_complete(company), contests.size == company.roles.count()
   require every role, contest in contests {
-    contest.leaders == company.allowed_pupils(Role(role)) and contest.saves.size == 0
+    contest.leaders == company.allowed_pupils(Role(role)) & among and contest.saves.size == 0
   }
 
-  claim are_fair(company, contests, 0)
+  claim are_fair(company, among, contests, 0)
 }
 
-proof fn narrowing_is_fair(scores: Scores, role: Role, before: Contest, after: Contest, most: Int) {
+proof fn narrowing_is_fair(
+  scores: Scores,
+  among: Performers,
+  role: Role,
+  before: Contest,
+  after: Contest,
+  most: Int,
+) {
   spec company = scores.company
   spec counts = scores.by_role[role]
   spec size = before.saves.size + 1
 
-  require before.is_fair(company, role), scores.sets == canceling_sets(company, size)
+  require before.is_fair(company, among, role), scores.sets == canceling_sets(company, size)
   require after.saves == before.saves + [most],
     if before.leaders == 0 { most == 0 } else { after.leaders != 0 }
   require every pupil in 0..64 {
@@ -248,32 +256,38 @@ proof fn narrowing_is_fair(scores: Scores, role: Role, before: Contest, after: C
       and (not has(before.leaders, pupil) or counts.of(pupil) <= most)
   }
 
-  claim after.is_fair(company, role)
+  claim after.is_fair(company, among, role)
 
-  unfold before.is_fair(company, role)
+  unfold before.is_fair(company, among, role)
 
   prove every pupil: Performer {
     has(after.leaders, pupil)
-        == (company.allows(pupil, role) and ties(company, role, pupil, after.saves, size))
-      and (not company.allows(pupil, role) or not beats(company, role, pupil, after.saves))
+        == (is_open(company, among, role, pupil) and ties(company, role, pupil, after.saves, size))
+      and (not is_open(company, among, role, pupil) or not beats(company, role, pupil, after.saves))
   }
 }
 
-proof fn a_contest_shows_the_worth(company: Company, role: Role, contest: Contest) {
-  require contest.is_fair(company, role)
-  claim is_worth_teaching(company, contest.saves.size, role)
+proof fn a_contest_shows_the_worth(
+  company: Company,
+  among: Performers,
+  role: Role,
+  contest: Contest,
+) {
+  require contest.is_fair(company, among, role)
+  claim is_worth_teaching(company, among, contest.saves.size, role)
     == any count in contest.saves { count > 0 }
   claim if any count in contest.saves { count > 0 } { contest.leaders != 0 }
-  claim no_pupil_beats(company, role, contest.saves)
+  claim no_pupil_beats(company, among, role, contest.saves)
   claim every pupil: Performer {
     if has(contest.leaders, pupil) {
-      company.allows(pupil, role) and ties(company, role, pupil, contest.saves, contest.saves.size)
+      is_open(company, among, role, pupil)
+        and ties(company, role, pupil, contest.saves, contest.saves.size)
     }
   }
 
   if every count in contest.saves { count <= 0 } {
     prove every pupil: Performer {
-      if company.allows(pupil, role) {
+      if is_open(company, among, role, pupil) {
         ties(company, role, pupil, contest.saves, contest.saves.size)
       }
     } by {
@@ -299,25 +313,34 @@ proof fn nothing_is_less_than_none(
 }
 
 // These are the lessons for the first `count` roles.
-spec fn are_winners(company: Company, up_to: Int, lessons: [Lesson], count: Int) -> Bool {
-  (every lesson in lessons { lesson.is_a_winner(company, up_to) and lesson.role < count })
+spec fn are_winners(
+  company: Company,
+  among: Performers,
+  up_to: Int,
+  lessons: [Lesson],
+  count: Int,
+) -> Bool {
+  (every lesson in lessons {
+    lesson.is_a_winner(company, among, up_to) and lesson.role < count
+  })
     and every role in 0..min(count, 64) {
-      is_worth_teaching(company, up_to, Role(role)) == any lesson in lessons { lesson.role == role }
+      is_worth_teaching(company, among, up_to, Role(role))
+        == any lesson in lessons { lesson.role == role }
     }
 }
 
-spec fn Lesson.is_a_winner(self, company: Company, up_to: Int) -> Bool {
-  @is_true(company, up_to)
-    and no_pupil_beats(company, @role, @saves)
+spec fn Lesson.is_a_winner(self, company: Company, among: Performers, up_to: Int) -> Bool {
+  @is_true(company, among, up_to)
+    and no_pupil_beats(company, among, @role, @saves)
     and any count in @saves { count > 0 }
 }
 
-proof fn the_first_is_unbeaten(company: Company, up_to: Int, lessons: [Lesson]) {
-  require are_winners(company, up_to, lessons, company.roles.count())
+proof fn the_first_is_unbeaten(company: Company, among: Performers, up_to: Int, lessons: [Lesson]) {
+  require are_winners(company, among, up_to, lessons, company.roles.count())
   require every lesson in lessons { not lessons[0].saves < lesson.saves }
   claim every role in 0..company.roles.count() {
     every pupil: Performer {
-      if lessons.size > 0 and company.allows(pupil, Role(role)) {
+      if lessons.size > 0 and is_open(company, among, Role(role), pupil) {
         not beats(company, Role(role), pupil, lessons[0].saves)
       }
     }
