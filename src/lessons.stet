@@ -335,12 +335,7 @@ pub fn Advice.describe(self, company: Company) -> Text {
   for size in 1..=best.saves.size { heading.push("{size} out") }
   var rows: List<List<Text>> = [heading]
   for lesson in @lessons {
-    var row: List<Text> = [
-      company.roles.name(lesson.role),
-      company.performers.name(lesson.pupil),
-      "{company.appearances[lesson.role].count_ones()}",
-    ]
-    rows.push(row + lesson.saves.map(count => count.with_commas()))
+    rows.push(lesson.cells(company) + lesson.saves.map(count => count.with_commas()))
   }
 
   """
@@ -349,4 +344,13 @@ pub fn Advice.describe(self, company: Company) -> Text {
     The sets of absences that each lesson would save, if it were the only one:
     {unicode.format_table(rows, [:left, :left, :right, :right, :right, :right, :right])}
     """
+}
+
+// Returns what a table shows under Role, Pupil and Scenes.
+pub fn Lesson.cells(self, company: Company) -> List<Text> {
+  [
+    company.roles.name(@role),
+    company.performers.name(@pupil),
+    "{company.appearances[@role].count_ones()}",
+  ]
 }

@@ -11,6 +11,7 @@ import ./company { Company, Performers }
 import ./company_file
 import ./lessons
 import ./masks
+import ./plans { LessonCount }
 import ./risks
 import ./sheets
 import ./verdict { is_complete }
@@ -35,6 +36,8 @@ type Command =
   | risks(file: cli.File, SurveyOptions)
   // find the most useful role to teach next
   | teach(file: cli.File, SurveyOptions)
+  // plan a schedule of lessons, picking the most useful one at each step
+  | plan(file: cli.File, PlanOptions)
 
 data SheetOptions {
   up_to: AbsenceSize = 1,  // the most people who are out at once
@@ -44,9 +47,19 @@ data SurveyOptions {
   up_to: AbsenceSize = 4,  // the most people who are out at once
 }
 
+data PlanOptions {
+  up_to: AbsenceSize = 4,   // the most people who are out at once
+  in_all: LessonCount = 5,  // the most lessons in all
+  per_pupil: LessonCount?,  // the most lessons for one pupil, with no limit by default
+}
+
 Command is cli.Cli
 SheetOptions is cli.Cli { up_to as "-n --up-to N" }
 SurveyOptions is cli.Cli { up_to as "-n --up-to N" }
+
+PlanOptions is cli.Cli {
+  up_to as "-n --up-to N", in_all as "--lessons N", per_pupil as "--each N"
+}
 
 table Outcome | exit_code: u8 {
   fine        | 0
@@ -82,6 +95,7 @@ fn run() -> Outcome {
     :sheets(file, options) => print_sheets(load(file), options.up_to)
     :risks(file, options) => print_risks(load(file), options.up_to)
     :teach(file, options) => print_advice(load(file), options.up_to)
+    :plan(file, options) => print_plan(load(file), options)
   }
 }
 
@@ -130,6 +144,15 @@ fn print_advice(company: Company, up_to: AbsenceSize) -> Outcome {
 
   print(lessons.advise(company, company.performers.all(), up_to).describe(company))
   :fine
+}
+
+fn print_plan(company: Company, options: PlanOptions) -> Outcome {
+  proved require is_complete(company)
+
+  limits = plans.Limits { in_all: options.in_all, per_pupil: options.per_pupil }
+  plan = plans.plan(company, options.up_to, limits)
+  print(plan.describe(company))
+  if plan.outlook is :all_saved { :fine } else { :canceled }
 }
 
 fn print(text: Str) { io.with_stdout(add => add(text)) }
