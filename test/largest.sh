@@ -82,3 +82,26 @@ expect_same "sets saved" "$saved" "$(echo "$promised" | xargs)"
 
 showgo cover ladder p0 p9 p30 p63 > sheet
 expect_same "performers on a sheet" "$(awk '/^r/ { print $2 }' sheet | sort -u | grep -c .)" 60
+
+# A plan's last row is what risks counts once its twenty lessons have been learned. The learner
+# lines let everyone learn each role that's two steps away, and each swing every third role.
+company 60 "$ladder" > learners
+company 60 'p - r == 2 || r - p == 2 || (p >= 60 && r % 3 == 0)' |
+  sed -n 's/^performer/learner/p' | tr -d '*' >> learners
+for name in ladder learners; do
+  code=0
+  showgo plan "$name" --lessons 20 --each 2 > plan || code=$?
+  expect_same "exit code for the plan of $name" "$code" 1
+  expect_same "lessons for $name" "$(grep -c '^[0-9]' plan)" 20
+
+  given=$(awk '/^[0-9]/ { printf " || (p == %s && r == %s)", substr($3, 2), substr($2, 2) }' plan)
+  company 60 "$ladder$given" > planned
+  survey planned 1
+  last_row=$(awk '$1 == 20 { print $5, $6, $7, $8 }' plan | tr -d ,)
+  expect_same "last row for $name" "$last_row" "$(canceling planned)"
+done
+
+# No lesson makes up for too few people, and large counts have commas.
+showgo plan none_spare --lessons 20 > plan || true
+expect_same "today" "$(grep '^Today' plan | xargs)" "Today 64 2,016 41,664 635,376"
+expect_same "outlook" "$(tail -n 1 plan)" "No further lesson would help."
