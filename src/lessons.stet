@@ -87,6 +87,20 @@ spec fn is_worth_teaching(company: Company, among: Performers, up_to: Int, role:
   }
 }
 
+// The lesson is open and saves something, and no open lesson does better.
+pub spec fn Lesson.is_best(self, company: Company, among: Performers, up_to: Int) -> Bool {
+  @is_true(company, among, up_to)
+    and (any count in @saves { count > 0 })
+    and every role in 0..company.roles.count() {
+      no_pupil_beats(company, among, Role(role), @saves)
+    }
+}
+
+// Some open lesson would save a set.
+pub spec fn can_be_helped(company: Company, among: Performers, up_to: Int) -> Bool {
+  any role in 0..company.roles.count() { is_worth_teaching(company, among, up_to, Role(role)) }
+}
+
 // Considers the lessons that the file allows, for the pupils in `among`.
 pub fn advise(company: Company, among: Performers, up_to: AbsenceSize) -> Advice {
   proved require is_complete(company)
@@ -105,11 +119,8 @@ pub fn advise(company: Company, among: Performers, up_to: AbsenceSize) -> Advice
   }
 
   // No open lesson, listed or not, does better than the first.
-  claim if result.lessons.first() is some(best) {
-    every role in 0..company.roles.count() {
-      no_pupil_beats(company, among, Role(role), best.saves)
-    }
-  }
+  claim if result.lessons.first() is some(best) { best.is_best(company, among, up_to) }
+  claim can_be_helped(company, among, up_to) == (result.lessons.size > 0)
 
   var contests = List.filled_by(company.roles.count(), role => {
     Contest { leaders: company.allowed_pupils(Role(role)) & among }
@@ -128,11 +139,22 @@ pub fn advise(company: Company, among: Performers, up_to: AbsenceSize) -> Advice
   }
 
   var lessons = winners(company, proof_only(among), contests, proof_only(up_to))
-  lessons.sort_by(lesson => merit(company, lesson))
-  lessons.reverse()
-  prove every lesson in lessons { not lessons[0].saves < lesson.saves }
+  put_best_first(company, edit lessons)
   proof the_first_is_unbeaten(company, among, up_to, lessons)
   Advice { lessons, canceling: counts }
+}
+
+fn put_best_first(company: Company, edit lessons: List<Lesson>) {
+  claim is_permutation(lessons, old lessons)
+  claim every lesson in lessons { not lessons[0].saves < lesson.saves }
+
+  lessons.sort_by(lesson => merit(company, lesson))
+  prove every at in 0..lessons.size {
+    not merit(company, lessons[lessons.size - 1]) < merit(company, lessons[at])
+  }
+
+  prove every at in 0..lessons.size { not lessons[lessons.size - 1].saves < lessons[at].saves }
+  lessons.reverse()
 }
 
 // Small absences are the likeliest, so they count first. A tie goes to the role with fewer scenes
