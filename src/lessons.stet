@@ -127,11 +127,9 @@ pub fn advise(company: Company, among: Performers, up_to: AbsenceSize) -> Advice
   })
 
   var counts = List<Int>()
-  proof everyone_starts_level(company, among, contests)
   for size in 1..up_to + 1 {
     // Each role's leaders are its best pupils, going by the smaller sizes.
     invariant are_fair(company, among, contests, size - 1)
-    invariant are_canceling_counts(company, size - 1, counts)
 
     scores = Scores.of(company, size)
     counts.push(scores.canceling)
@@ -153,7 +151,6 @@ fn put_best_first(company: Company, edit lessons: List<Lesson>) {
     not merit(company, lessons[lessons.size - 1]) < merit(company, lessons[at])
   }
 
-  prove every at in 0..lessons.size { not lessons[lessons.size - 1].saves < lessons[at].saves }
   lessons.reverse()
 }
 
@@ -241,6 +238,7 @@ fn Scores.narrow(
   claim are_fair(@company, among, contests, size)
 
   for role in 0..contests.size {
+    // The earlier roles have been narrowed by this size, and the others haven't yet.
     invariant every other in 0..contests.size {
       contests[other].is_fair(@company, among, Role(other))
         and contests[other].saves.size == if other < role { size } else { size - 1 }

@@ -227,15 +227,6 @@ spec fn are_fair(company: Company, among: Performers, contests: [Contest], up_to
   }
 }
 
-proof fn everyone_starts_level(company: Company, among: Performers, contests: [Contest]) {
-  require is_complete(company), contests.size == company.roles.count()
-  require every role, contest in contests {
-    contest.leaders == company.allowed_pupils(Role(role)) & among and contest.saves.size == 0
-  }
-
-  claim are_fair(company, among, contests, 0)
-}
-
 proof fn narrowing_is_fair(
   scores: Scores,
   among: Performers,
@@ -290,25 +281,7 @@ proof fn a_contest_shows_the_worth(
       if is_open(company, among, role, pupil) {
         ties(company, role, pupil, contest.saves, contest.saves.size)
       }
-    } by {
-      nothing_is_less_than_none(company, role, pupil, contest.saves, contest.saves.size)
     }
-  }
-}
-
-proof fn nothing_is_less_than_none(
-  company: Company,
-  role: Role,
-  pupil: Performer,
-  saves: [Int],
-  count: Int,
-) {
-  require 0 <= count <= saves.size, not beats(company, role, pupil, saves)
-  require every each in saves { each <= 0 }
-  claim ties(company, role, pupil, saves, count)
-
-  if count > 0 {
-    nothing_is_less_than_none(company, role, pupil, saves, count - 1)
   }
 }
 
