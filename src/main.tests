@@ -302,6 +302,27 @@ test "a plan has five lessons unless another number is given" with scenarios {
   })
 }
 
+// Teaching Mate to Di and Cook to Cy would have left nothing to save.
+test "picking one lesson at a time can miss a better combination" with scenarios {
+  with_tool(() => {
+    cast = "role Mate\nrole Cook\nperformer Ada: *Mate\nperformer Bo: *Cook\n"
+    idle = "performer Cy\nperformer Di\nlearner Di: Mate\nlearner Cy: Mate, Cook\n"
+    write_file("greedy", cast + idle)
+    expect run_command("plan greedy -n 1 --each 1") == CommandResult {
+      exit_code: 1,
+      stdout: """
+        The sets of absences that would still cancel the show:
+        Lesson  Role  Pupil  Scenes  1 out
+        Today                            2
+        1       Mate  Cy          0      1
+
+        More lessons would help.
+
+        """,
+    }
+  })
+}
+
 test "a plan's limits are from 1 to 20" with scenarios {
   with_tool(() => {
     option = each("--lessons", "--each", "--up-to")
