@@ -32,7 +32,6 @@ None.
 - `sheets` begins with the whole usual cast, and after that lists only the roles that change hands. Each set gets the same cast as from `cover`. It exits with 0 even if some sets cancel the show.
 - `risks` groups the dangerous combinations by the roles that they leave short, beginning with the groups that the fewest absences endanger.
 - `teach` lists each role that's worth teaching, with its best allowed pupil. A tie goes to the role with fewer scenes, then the pupil who knows fewer roles, then the earlier role and pupil in the file. Learner lines count neither among the roles that a pupil knows, nor for that order.
-- Once a file has any learner line, even one with an empty list or only roles that are already known, the only allowed lessons are those that such lines list.
-- A learner line is refused if it has no colon, a star, or an undeclared performer or role, or is the second for its performer. Its name follows a performer's rules, including the one about `#`.
-- Each lesson of a plan is the one that `teach` would name if the earlier ones had been learned, leaving out pupils who've reached `--each`. Earlier lessons count among the roles that a pupil knows, for ties too, and a role can be taught to several pupils.
-- A plan's last line looks one lesson ahead. So it says that no further lesson would help even if two together would save a set.
+- The name in a learner line follows a performer's rules, including the one about `#`. If a file has several mistakes, those in its learner lines are reported last.
+- In a plan, earlier lessons count among the roles that a pupil knows, for ties too.
+- If a file has learner lines and no allowed lesson saves a set, `teach` gives that as its reason, even when the company simply has too few people.

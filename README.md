@@ -1,6 +1,6 @@
 # Can the Show Go On
 
-`showgo` checks a musical's understudy cover. It says who goes on when people are out, which combinations of absences would cancel the show, and which role to teach next.
+`showgo` checks a musical's understudy cover. It says who goes on when people are out, which combinations of absences would cancel the show, which role to teach next, and what a schedule of lessons would gain.
 
     stet build -o tmp/showgo
 
@@ -8,6 +8,7 @@
     tmp/showgo sheets examples/lighthouse.txt --up-to 2       # the changes for every one or two absences
     tmp/showgo risks examples/lighthouse.txt                  # the dangerous combinations
     tmp/showgo teach examples/lighthouse.txt                  # the most useful lesson
+    tmp/showgo plan examples/lighthouse.txt --lessons 6       # a schedule of lessons
 
 The first of those prints:
 
@@ -25,7 +26,7 @@ The first of those prints:
 
 `cover` takes any number of names. `--up-to` takes 1 to 4, and is 1 for `sheets` and 4 for the others unless you give it. A *dangerous* combination cancels the show when no smaller part of it would.
 
-The exit code is 1 if `cover` or `risks` finds that the show is canceled, and 2 for a bad file, name or option, or output that can't be written.
+The exit code is 1 if `cover` or `risks` finds that the show is canceled, or if some set would still cancel it after a `plan`. It's 2 for a bad file, name or option, or output that can't be written.
 
 ## The file
 There can be up to 64 scenes, 64 roles and 64 performers. A role lists its scenes, and a performer lists the roles they've learned, with a star on the one they usually play.
@@ -43,17 +44,52 @@ A comment has to be a whole line. So that a note isn't taken for part of a name,
 
 Names that are merely alike, such as Zoe and Zoë, are two people. So spell each person's name one way, or she could be cast in place of herself.
 
+## Who could learn what
+A learner line lists the roles that a performer could be taught. It never counts as cover, so `cover`, `sheets` and `risks` answer as they would without it.
+
+    learner Gus: Keeper, Mate
+    learner Hana Ito: Daughter, Mate
+    learner Ivy: Daughter, Captain, Ghost
+
+Once a file has any learner line, even one with an empty list, `teach` and `plan` consider only the lessons that such lines list. Without one, anyone can learn anything. A role that the performer already knows is ignored, so the line can stay after the lesson.
+
+The line can come anywhere in the file. It's refused if it has no colon, a star, or an undeclared performer or role, or if it's the second for its performer.
+
+## Planning lessons
+With those three lines added to the Lighthouse, `plan FILE --up-to 3 --lessons 2` prints:
+
+    The sets of absences that would still cancel the show:
+    Lesson  Role      Pupil     Scenes  1 out  2 out  3 out
+    Today                                   0      1     12
+    1       Daughter  Hana Ito       4      0      0      7
+    2       Ghost     Ivy            1      0      0      6
+
+    More lessons would help.
+
+`--lessons` is the most lessons in all, and is 5 unless you give it. `--each` is the most for one pupil, with no limit unless you give it. Both take 1 to 20.
+
+Each lesson is the one that `teach` would name if the earlier ones had been learned, leaving out pupils who've reached `--each`. A role can be taught to several pupils. The plan stops at `--lessons`, or when no lesson that it may pick saves a set. It never changes the file.
+
+| The last line | When | Exit code |
+|-|-|-|
+| `Nothing is left to save.` | No set cancels the show after the plan. | 0 |
+| `More lessons would help.` | An allowed lesson would save a set, if `--lessons` and `--each` were lifted. | 1 |
+| `No further lesson would help.` | Otherwise. | 1 |
+
+**Picking one lesson at a time can miss a better combination.** Say that Cy could learn Mate or Cook, and Di only Mate. With `--each 1`, a plan may give Mate to Cy and leave Cook uncovered, although Mate for Di and Cook for Cy would cover both.
+
 ## Speed
 Each set of performers, roles or scenes is one 64-bit word. With 64 performers there are 679,120 sets of up to four absences. These times are for a company of 12 leads, 36 in the ensemble, 4 standbys and 12 swings, like the twenty that slow/load.sh runs. Each command uses one core, and about 1 MB of memory.
 
 | Command | Time |
 |-|-|
 | `risks` or `teach` | 2 ms |
+| `plan --lessons 20` | 8 ms |
 | `sheets --up-to 4`, with its 360 MB thrown away | 30 ms |
 | The same into a file | 0.1 s |
 | The same into a pipe | 0.2 to 0.4 s |
 
-Where most sets cancel the show, `risks` and `teach` take up to 0.2 s, and `sheets --up-to 4` about 0.4 s before the cost of writing. `sheets` also takes about that long if any name is over 62 bytes, or if a role and someone who knows it have over 59 bytes of name between them, and up to 3 s if all the names are long.
+Where most sets cancel the show, `risks` and `teach` take up to 0.2 s, and `sheets --up-to 4` about 0.4 s before the cost of writing. `sheets` also takes about that long if any name is over 62 bytes, or if a role and someone who knows it have over 59 bytes of name between them, and up to 3 s if all the names are long. `plan` does the work of `teach` once for each row of its table, and once more if it stops early. Twenty lessons took 3.5 s for the slowest company that was tried.
 
 ## What's proved, and what's tested
 A *cover* fills each role once with someone present who knows it, and gives nobody two roles. A *true failure* names a group of roles and everyone present who knows one of them, and there are fewer of those people than roles.
@@ -65,11 +101,14 @@ A *cover* fills each role once with someone present who knows it, and gives nobo
 - Nobody is moved when nobody is absent. Otherwise no cover has fewer roles change hands than the one that's chosen.
 - Each sheet that `sheets` writes after the usual cast is, byte for byte, the wording in src/wording.stet of a cover or a true failure, for the absences in its heading. That includes its list of scenes. It holds for the sheets that are cut from a draft, and for those that are worded plainly because a name is long.
 - `risks` finds every dangerous combination up to the size that you ask for, and nothing else. So any such set that cancels the show contains one that it found. Each is under roles that it leaves one person short, and the counts of canceling and of dangerous sets are exact.
-- Each lesson that `teach` finds saves just as many sets of each size as it says, and has its role's best pupil. Every role whose lesson could save a set has one, and no lesson of any role to anyone does better than the first.
+- Each lesson that `teach` finds is allowed, saves just as many sets of each size as it says, and has its role's best allowed pupil. A role is listed just when an allowed lesson of it could save a set, and no allowed lesson does better than the first.
+- Each row of a plan has the exact counts of canceling sets, as `risks` does, for the company with the lessons so far learned.
+- Each lesson of a plan is allowed, saves a set, and keeps within `--lessons` and `--each`. No other such lesson does better at that step, and the plan only stops early if there's none.
+- A plan's choice among the three last lines is the true one.
 
 **Where the proofs stop**
 - They're about the company as it was read. They don't say that it's the one in the file.
-- For `cover`, `risks`, `teach` and the usual cast in `sheets`, they end at the answer, before it's put into words.
+- For `cover`, `risks`, `teach`, `plan` and the usual cast in `sheets`, they end at the answer, before it's put into words.
 - They say that the sheets which `sheets` writes are true, and not that every set gets one. Drafted sheets are followed through the buffer that they're printed from, and plain ones only until they're worded.
 - They don't say that a command finishes. Nor do they rule out a stop at a check outside the search, such as of the room for a sheet or the size of a count.
 
@@ -80,12 +119,14 @@ A *cover* fills each role once with someone present who knows it, and gives nobo
 
 **Only tested,** mostly against a plain model in src/model.tests
 - Reading the file and the absent people's names. That includes matching a name however it was typed, and that a mistyped colon, comma or line ending is refused or harmless.
-- That a note in a performer's line is refused or harmless unless it begins with a digit, and that names such as `Swing #2` and `Prelude in C#` are accepted.
+- That learner lines are read as written or refused, and change nothing else about the company. So it's tested that they never count as cover.
+- That `--lessons`, `--each` and `--up-to` reach the plan as they were given.
+- That a note in a performer's or a learner's line is refused or harmless unless it begins with a digit, and that names such as `Swing #2` and `Prelude in C#` are accepted.
 - The exit codes, including that of an answer or help that can't be written, and the words and tables of the answers above. The sheet that `cover` prints is read back and checked against the model.
 - `sheets` has one sheet for each set of absences, in order, with the same cast as `cover` gives. Its printed sheets are also read back and checked against the model.
 - The number of sets of each size in the table of `risks`, and the order of its list.
 - How ties go: between lessons, and between equally good casts, where the search picks the same one as src/plain.tests.
-- The reason that `teach` gives when no lesson would help.
+- The reason that `teach` gives when it names no lesson.
 - That every command finishes within seconds on 64 performers, in test/largest.sh.
 
-The tests cover the proved rules too. In companies of 64, the dangers and the lessons are compared with repairing the casting for every set, and with trying every pupil for every role.
+The tests cover the proved rules too. In companies of 64, the dangers and the lessons are compared with repairing the casting for every set, and with trying every pupil for every role, and a plan's rows with running `risks` on a file that has its lessons.
