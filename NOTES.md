@@ -1,19 +1,21 @@
 # Notes
 
 ## Open questions
-None.
+1. **May a turn make more roles change hands?** In the Lighthouse with Dev out, Fin knows the Mate. But if he takes it, someone has to take his Ghost, so two roles change hands where one would do. The ticket for `--turn` would move him, and rule 4 forbids it. The ticket doesn't lift that rule, so for now the answer is `No turn for Fin tonight.` Someone with no usual role is never held back by this.
+2. **If the first role that a performer could take won't do, should they get a later one?** Taking the first may leave their own role with nobody to play it, or break rule 4. For now they get the first that will do, and no turn only if none will.
 
 ## Rules that must always hold
 1. A cover sheet fills each role once, with someone who is present and knows it.
 2. A cover sheet gives nobody two roles.
 3. When the show can't go on, I'm told a group of roles that really has too few available performers. So it's never called off when it could have gone on.
-4. Nobody is moved when nobody is absent, and otherwise as few roles as possible change hands.
+4. Nobody is moved when nobody is absent, and otherwise as few roles as possible change hands. That holds with `--turn` too.
 5. No dangerous combination of up to four people is left off the list.
 6. The lesson that I'm told to teach saves as many absences as it says, and no other allowed lesson does better.
 7. A file is never accepted with a `#` in a performer's name, unless a digit from 0 to 9 comes straight after it.
 8. Each row of a plan gives exactly the canceling sets that `risks` would count, had the lessons so far been learned.
 9. I'm never told to give a lesson that the file or my limits rule out, or that saves nothing, and none within them does better at that step.
 10. A learner line never counts as cover: `cover`, `sheets` and `risks` answer as they would without it.
+11. When the show goes on, either the sheet has the performer whose turn it is in place of someone, or it ends by saying that they have no turn. It never does both.
 
 ## Other rules
 - A star marks the usual cast, and a role with no star is refused.
@@ -29,7 +31,9 @@ None.
 - Naming an absent person twice counts once.
 - A failure names every role that could be the one left empty, even if those are separate problems. The scenes at risk are the scenes of those roles.
 - The scenes to rehearse are those with a role that changes hands.
-- `sheets` begins with the whole usual cast, and after that lists only the roles that change hands. Each set gets the same cast as from `cover`. It exits with 0 even if some sets cancel the show.
+- Once a performer takes a role for their turn, the others are filled afresh. So whoever they displace may cover another role, in place of someone who'd have gone on without `--turn`.
+- If `--turn` is given twice, the last one counts, as with the other options.
+- `sheets` begins with the whole usual cast, and after that lists only the roles that change hands. Each set gets the same cast as from `cover` without `--turn`. It exits with 0 even if some sets cancel the show.
 - `risks` groups the dangerous combinations by the roles that they leave short, beginning with the groups that the fewest absences endanger.
 - `teach` lists each role that's worth teaching, with its best allowed pupil. A tie goes to the role with fewer scenes, then the pupil who knows fewer roles, then the earlier role and pupil in the file. Learner lines count neither among the roles that a pupil knows, nor for that order.
 - The name in a learner line follows a performer's rules, including the one about `#`. If a file has several mistakes, those in its learner lines are reported last.
