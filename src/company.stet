@@ -70,6 +70,45 @@ pub fn Company.set_usual_role(edit self, performer: Performer, role: Role) {
   @usual_cast[role] = performer
 }
 
+// Returns a company in which the performer knows only this role, and nobody else knows it. So every
+// cover has them in it. They trade places in the usual cast with the role's usual performer, who is
+// taken to know whatever role they leave, so that the usual cast is still a cover.
+pub fn Company.pinning(self, performer: Performer, role: Role) -> Company {
+  var next = self
+  for other in 0..capacity {
+    next.learned[other] = masks.without(next.learned[other], role)
+    next.knowers[other] = masks.without(next.knowers[other], performer)
+  }
+
+  next.learned[performer] = masks.only(role)
+  next.knowers[role] = masks.only(performer)
+  if @usual_cast[..@roles.count()].find(performer) is some(left) {
+    next.teach(@usual_cast[role], Role(left))
+    next.set_usual_role(@usual_cast[role], Role(left))
+  }
+
+  next.set_usual_role(performer, role)
+  next
+}
+
+// Returns the roles that the cast takes from their usual performers.
+pub fn Company.changed_roles(self, cast: Cast) -> Roles {
+  claim every role in 0..64 {
+    has(result, role) == (role < @roles.count() and cast[role] != @usual_cast[role])
+  }
+
+  var changed: Roles = 0
+  for role in 0..@roles.count() {
+    invariant every other in 0..64 {
+      has(changed, other) == (other < role and cast[other] != @usual_cast[other])
+    }
+
+    changed |= u64(cast[role] != @usual_cast[role]) << role
+  }
+
+  changed
+}
+
 pub fn Company.has_learner_lines(self) -> Bool { @learners.listed != 0 }
 
 // Once a file has any learner line, the only allowed lessons are those that such lines list.

@@ -131,6 +131,20 @@ pub fn Troupe.fewest_moves(self, taken: [Int], role: Int = 0) -> Int? {
     .min()
 }
 
+// Returns the role that a performer takes for their turn, given the cast without it. That's the
+// first that changes hands which they can play in a cast that moves no more people.
+pub fn Troupe.role_for_turn(self, cast: [Int], absent: [Int], performer: Int) -> Int? {
+  changed = @roles().filter(role => cast[role] != @usual[role])
+  changed.first_where(role => {
+    var pinned = self
+    for other, edit roles in pinned.learned {
+      roles.retain(known => (known == role) == (other == performer))
+    }
+
+    pinned.fewest_moves(absent) == changed.size
+  })
+}
+
 // For a company that's too large to try every cast. A cast moves the fewest people unless some ring
 // of performers would move fewer by each taking the next one's place, where a place may be idle.
 pub fn Troupe.has_better_cast(self, cast: [Int], absent: [Int]) -> Bool {

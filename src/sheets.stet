@@ -16,7 +16,7 @@ pub fn full_sheet(company: Company, absent: Performers, verdict: Verdict) -> Tex
     :goes_on(cast) => {
       rows = members(company.roles.all()).map(role => role_row(company, cast, role))
       text.add("The show goes on.\n\n{unicode.format_table(rows, [])}")
-      changed = changed_roles(company, cast)
+      changed = company.changed_roles(cast)
       if changed != 0 {
         text.add("\nScenes to rehearse: {scenes_with(company, changed)}\n")
       }
@@ -42,7 +42,8 @@ pub fn add_short_sheet(edit text: Text, company: Company, absent: Performers, ve
 fn add_changes(edit text: Text, company: Company, cast: Cast) {
   claim text.bytes == (old text).bytes + wording.changes(company, cast)
 
-  changed = changed_roles(company, cast)
+  changed = company.changed_roles(cast)
+  proof masks.same_members(changed, wording.changed_roles(company, cast))
   proof masks.empty_has_none(changed)
   if changed == 0 {
     text.add("The show goes on, with no changes.\n")
@@ -88,21 +89,6 @@ fn shortage_lines(company: Company, shortage: Shortage) -> Text {
 
 pub fn headcount(performers: Int, roles: Int) -> Text {
   "{performers.with_noun("performer", "performers")} for {roles.with_noun("role", "roles")}"
-}
-
-fn changed_roles(company: Company, cast: Cast) -> Roles {
-  claim result == wording.changed_roles(company, cast)
-
-  var changed: Roles = 0
-  for role in 0..company.roles.count() {
-    invariant every other in 0..64 {
-      has(changed, other) == (other < role and cast[other] != company.usual_cast[other])
-    }
-
-    changed |= u64(cast[role] != company.usual_cast[role]) << role
-  }
-
-  changed
 }
 
 pub fn scenes_with(company: Company, roles: Roles) -> Text {
