@@ -7,14 +7,15 @@ import system
 import ./absences { AbsenceSize }
 import ./booklet
 import ./casting
-import ./company { Company, Performers }
+import ./company { Company, Performer, Performers }
 import ./company_file
 import ./lessons
 import ./masks
 import ./plans { LessonCount }
 import ./risks
 import ./sheets
-import ./verdict { is_complete }
+import ./turns
+import ./verdict { Verdict, is_complete, is_right }
 
 // Checks a musical's understudy cover. FILE has lines like these:
 //
@@ -28,8 +29,8 @@ import ./verdict { is_complete }
 // A star marks the role that a performer usually plays.
 // A learner line lists the roles that a performer could be taught.
 type Command =
-  // print the cover sheet for when these people are out
-  | cover(file: cli.File, absent: List<Text>)
+  // print the cover sheet for when these people are out (--turn NAME says whose turn it is)
+  | cover(file: cli.File, absent: List<Text>, CoverOptions)
   // print the usual cast, and the changes to it for every set of absences
   | sheets(file: cli.File, SheetOptions)
   // list the combinations of absences that would cancel the show
@@ -38,6 +39,10 @@ type Command =
   | teach(file: cli.File, SurveyOptions)
   // plan a schedule of lessons, picking the most useful one at each step
   | plan(file: cli.File, PlanOptions)
+
+data CoverOptions {
+  turn: Text?,  // the performer whose turn it is to go on, if that moves no more people
+}
 
 data SheetOptions {
   up_to: AbsenceSize = 1,  // the most people who are out at once
@@ -54,6 +59,7 @@ data PlanOptions {
 }
 
 Command is cli.Cli
+CoverOptions is cli.Cli { turn as "--turn NAME" }
 SheetOptions is cli.Cli { up_to as "-n --up-to N" }
 SurveyOptions is cli.Cli { up_to as "-n --up-to N" }
 
@@ -91,7 +97,7 @@ fn run() -> Outcome {
   }
 
   match command {
-    :cover(file, names) => print_cover(load(file), names)
+    :cover(file, names, options) => print_cover(load(file), names, options.turn)
     :sheets(file, options) => print_sheets(load(file), options.up_to)
     :risks(file, options) => print_risks(load(file), options.up_to)
     :teach(file, options) => print_advice(load(file), options.up_to)
@@ -108,19 +114,33 @@ fn load(file: cli.File) -> Company {
   }
 }
 
-fn print_cover(company: Company, absent_names: [Text]) -> Outcome {
+fn print_cover(company: Company, absent_names: [Text], turn_name: Text?) -> Outcome {
   proved require is_complete(company)
 
   var absent: Performers = 0
-  for name in absent_names {
-    performer = company.performers.find(name)
-      else fail BadInput { message: "there is no performer called \"{name}\"" }
-    absent |= masks.only(performer)
+  for name in absent_names { absent |= masks.only(performer_called(company, name)) }
+  turn = turn_name else return print_sheet(company, absent, casting.cover(company, absent), "")
+
+  performer = performer_called(company, turn)
+  if masks.has(absent, performer) {
+    spelling = company.performers.name(performer)
+    fail BadInput { message: "\"{turn}\" can't have a turn, since {spelling} is absent" }
   }
 
-  verdict = casting.cover(company, absent)
-  print(sheets.full_sheet(company, absent, verdict))
+  verdict = turns.cover(company, absent, performer)
+  print_sheet(company, absent, verdict, turns.footnote(company, verdict, performer))
+}
+
+fn print_sheet(company: Company, absent: Performers, verdict: Verdict, footnote: Str) -> Outcome {
+  proved require is_right(company, absent, verdict)
+
+  print(sheets.full_sheet(company, absent, verdict) + footnote)
   if verdict is :goes_on(_) { :fine } else { :canceled }
+}
+
+fn performer_called(company: Company, name: Str) -> Performer {
+  company.performers.find(name)
+    else fail BadInput { message: "there is no performer called \"{name}\"" }
 }
 
 // There can be gigabytes of sheets, so they're printed as they're found.

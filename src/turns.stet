@@ -24,7 +24,16 @@ pub fn cover(company: Company, absent: Performers, performer: Performer) -> Verd
   ordinary
 }
 
+// Returns what follows the sheet, which is nothing unless the show goes on without their turn.
+pub fn footnote(company: Company, verdict: Verdict, performer: Performer) -> Text {
+  if verdict is :goes_on(cast) and not has_turn(company, cast, performer) {
+    "\nNo turn for {company.performers.name(performer)} tonight.\n"
+  } else {
+    ""
+  }
+}
+
 // Does the cast have the performer in place of someone?
-pub fn has_turn(company: Company, cast: Cast, performer: Performer) -> Bool {
+fn has_turn(company: Company, cast: Cast, performer: Performer) -> Bool {
   members(company.changed_roles(cast)).any(role => cast[role] == performer)
 }
