@@ -139,6 +139,8 @@ fn print_sheet(company: Company, absent: Performers, verdict: Verdict, footnote:
 }
 
 fn performer_called(company: Company, name: Str) -> Performer {
+  claim if succeeds { result < company.performers.count() }
+
   company.performers.find(name)
     else fail BadInput { message: "there is no performer called \"{name}\"" }
 }
