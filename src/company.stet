@@ -84,10 +84,6 @@ pub fn Company.pinning(self, performer: Performer, role: Role) -> Company {
   var learned = @learned, knowers = @knowers
   for other in 0..capacity {
     invariant every at in 0..64 {
-      learned[at] == if at < other { masks.without(@learned[at], role) } else { @learned[at] }
-    }
-
-    invariant every at in 0..64 {
       knowers[at] == if at < other { masks.without(@knowers[at], performer) } else { @knowers[at] }
     }
 
@@ -138,13 +134,7 @@ pub fn Company.changed_roles(self, cast: Cast) -> Roles {
   }
 
   var changed: Roles = 0
-  for role in 0..@roles.count() {
-    invariant every other in 0..64 {
-      has(changed, other) == (other < role and cast[other] != @usual_cast[other])
-    }
-
-    changed |= u64(cast[role] != @usual_cast[role]) << role
-  }
+  for role in 0..@roles.count() { changed |= u64(cast[role] != @usual_cast[role]) << role }
 
   changed
 }

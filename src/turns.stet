@@ -112,8 +112,6 @@ fn cast_around(
   // This also rules out a cast in which the two have merely traded places, as they have in the
   // pinned company. Undoing that trade would give a cover with two moves fewer.
   if move_count(company, cast) != move_count(company, best) { return none }
-  proof unfold has_fewest_moves(company, absent, cast)
-  proof unfold has_fewest_moves(company, absent, best)
   cast
 }
 

@@ -51,24 +51,17 @@ proof fn each_change_is_a_move(company: Company, cast: Cast, changed: masks.Mask
 
   claim changed.count_ones() == moves_among(company, cast, count)
 
-  if count == 0 {
-    masks.same_members(changed, 0)
-  } else if has(changed, count - 1) {
-    masks.removing_leaves_one_fewer(changed, Role(count - 1))
+  if count > 0 {
     each_change_is_a_move(company, cast, masks.without(changed, Role(count - 1)), count - 1)
-  } else {
-    each_change_is_a_move(company, cast, changed, count - 1)
   }
 }
 
 proof fn none_moves_fewer(company: Company, absent: Performers, best: Cast, other: Cast) {
   require has_fewest_moves(company, absent, best) and is_cover(company, absent, other)
   claim moves(company, best) <= moves(company, other)
-
-  unfold has_fewest_moves(company, absent, best)
 }
 
-// Or else giving it back to them would save a move.
+// Nobody is idle while another plays their usual role, since giving it back would save a move.
 proof fn nobody_sits_out_their_own_role(
   company: Company,
   absent: Performers,
@@ -84,7 +77,7 @@ proof fn nobody_sits_out_their_own_role(
   if company.usual_cast[role] == performer {
     restored = recast(cast, role, performer)
     prove every part in 0..company.roles.count() { cast[part] != performer }
-    none_moves_fewer(company, absent, cast, restored)
+    none_moves_fewer(company, absent, cast, restored)  // Yet no cover has fewer moves.
     moves_differ_at(company, cast, company, restored, role, role, company.roles.count())
   }
 }
@@ -158,11 +151,9 @@ proof fn a_pinned_cover_is_real_or_costly(
   moves_differ_at(company, cast, pinned, cast, role, left, count)
   if cast[left] == replaced {
     restored = recast(recast(cast, role, replaced), left, performer)
-    prove is_cover(company, absent, restored)
     none_moves_fewer(company, absent, best, restored)
     moves_differ_at(company, cast, company, restored, role, left, count)
   } else {
-    prove is_cover(company, absent, cast)
     none_moves_fewer(company, absent, best, cast)
   }
 }
