@@ -83,6 +83,16 @@ expect_same "sets saved" "$saved" "$(echo "$promised" | xargs)"
 showgo cover ladder p0 p9 p30 p63 > sheet
 expect_same "performers on a sheet" "$(awk '/^r/ { print $2 }' sheet | sort -u | grep -c .)" 60
 
+# With 31 roles changing hands, the last swing takes the first. The one usual performer who's
+# left is tried in all 31, and each would be an extra move.
+company 32 1 > half_spare
+absent=$(seq -f p%g 0 30)
+showgo cover half_spare $absent --turn p63 > sheet
+expect_same "a swing's turn" "$(grep '^r0 ' sheet | xargs)" "r0 p63 in place of p0"
+expect_same "moves with a turn" "$(grep -c 'in place of' sheet)" 31
+expect_same "no turn" "$(showgo cover half_spare $absent --turn p31)" \
+  "$(showgo cover half_spare $absent; printf '\nNo turn for p31 tonight.\n')"
+
 # A plan's last row is what risks counts once its twenty lessons have been learned. The learner
 # lines let everyone learn each role that's two steps away, and each swing every third role.
 company 60 "$ladder" > learners
