@@ -5,6 +5,7 @@
     stet build -o tmp/showgo
 
     tmp/showgo cover examples/lighthouse.txt Bea "Hana Ito"   # tonight's cover sheet
+    tmp/showgo cover examples/lighthouse.txt Dev --turn Ivy   # the same, when it's Ivy's turn
     tmp/showgo sheets examples/lighthouse.txt --up-to 2       # the changes for every one or two absences
     tmp/showgo risks examples/lighthouse.txt                  # the dangerous combinations
     tmp/showgo teach examples/lighthouse.txt                  # the most useful lesson
@@ -43,6 +44,16 @@ There can be up to 64 scenes, 64 roles and 64 performers. A role lists its scene
 A comment has to be a whole line. So that a note isn't taken for part of a name, every `#` in a performer's name must have a digit from 0 to 9 straight after it. `Swing #2` is a name, and a file with `performer Bo # learning: Mate` is refused. A note that begins with a digit, as in `Bo #2nd cover`, is still read as part of the name. The name of a role or a scene can have a `#` anywhere.
 
 Names that are merely alike, such as Zoe and Zoë, are two people. So spell each person's name one way, or she could be cast in place of herself.
+
+## Taking turns
+`cover FILE Dev --turn Ivy` says that it's Ivy's turn to go on, so in the Lighthouse she plays the Mate in place of Dev. The option can come before or after the absent people. A name that isn't in the file, or that's also given as absent, is refused.
+
+It starts from the answer without the option.
+- If the show can't go on, or the performer is already in place of someone, that answer stands.
+- Otherwise they take a role that changes hands on that sheet, and that they know. The other roles are filled around it, including any that they leave. If several roles will do, it's the first in the file.
+- If none will do, the sheet is unchanged, and is followed by an empty line and `No turn for Ivy tonight.` The exit code is still 0.
+
+**A turn never makes more roles change hands.** So a role won't do if taking it would cost an extra move, or leave another role empty. With Dev out, Fin gets no turn: Gus can play the Mate in one move, while Fin would need a second for his own Ghost. With Ada out, two roles change hands anyway, so Fin can be the Keeper. Someone with no usual role gets a turn whenever they know a role that changes hands.
 
 ## Who could learn what
 A learner line lists the roles that a performer could be taught. It never counts as cover, so `cover`, `sheets` and `risks` answer as they would without it.
@@ -99,6 +110,8 @@ A *cover* fills each role once with someone present who knows it, and gives nobo
 - In a file that's accepted, every `#` in a performer's name has a digit straight after it.
 - For any absences, the search gives a cover or a true failure, and never fails its own checks. When there's a failure, no cast at all could perform the show.
 - Nobody is moved when nobody is absent. Otherwise no cover has fewer roles change hands than the one that's chosen.
+- With `--turn`, the answer is still a true failure, or a cover with as few roles changing hands as any. It's the answer without the option if the show can't go on, or the performer is already in place of someone. Otherwise they get the first role that changes hands in that answer and that some such cover gives them. If there's none, the answer is unchanged.
+- The line `No turn for NAME tonight.` is worded just when the show goes on and the cast doesn't have them in place of someone.
 - Each sheet that `sheets` writes after the usual cast is, byte for byte, the wording in src/wording.stet of a cover or a true failure, for the absences in its heading. That includes its list of scenes. It holds for the sheets that are cut from a draft, and for those that are worded plainly because a name is long.
 - `risks` finds every dangerous combination up to the size that you ask for, and nothing else. So any such set that cancels the show contains one that it found. Each is under roles that it leaves one person short, and the counts of canceling and of dangerous sets are exact.
 - Each lesson that `teach` finds is allowed, saves just as many sets of each size as it says, and has its role's best allowed pupil. A role is listed just when an allowed lesson of it could save a set, and no allowed lesson does better than the first.
@@ -108,7 +121,7 @@ A *cover* fills each role once with someone present who knows it, and gives nobo
 
 **Where the proofs stop**
 - They're about the company as it was read. They don't say that it's the one in the file.
-- For `cover`, `risks`, `teach`, `plan` and the usual cast in `sheets`, they end at the answer, before it's put into words.
+- For `cover`, `risks`, `teach`, `plan` and the usual cast in `sheets`, they end at the answer, before it's put into words. The line about having no turn is the one exception.
 - They say that the sheets which `sheets` writes are true, and not that every set gets one. Drafted sheets are followed through the buffer that they're printed from, and plain ones only until they're worded.
 - They don't say that a command finishes. Nor do they rule out a stop at a check outside the search, such as of the room for a sheet or the size of a count.
 
@@ -120,12 +133,13 @@ A *cover* fills each role once with someone present who knows it, and gives nobo
 **Only tested,** mostly against a plain model in src/model.tests
 - Reading the file and the absent people's names. That includes matching a name however it was typed, and that a mistyped colon, comma or line ending is refused or harmless.
 - That learner lines are read as written or refused, and change nothing else about the company. So it's tested that they never count as cover.
+- That `--turn` reaches the search as it was given or is refused, and that the line about having no turn is printed after the sheet. That someone with no usual role always gets a role that changes hands, if they know one.
 - That `--lessons`, `--each` and `--up-to` reach the plan as they were given.
 - That a note in a performer's or a learner's line is refused or harmless unless it begins with a digit, and that names such as `Swing #2` and `Prelude in C#` are accepted.
 - The exit codes, including that of an answer or help that can't be written, and the words and tables of the answers above. The sheet that `cover` prints is read back and checked against the model.
 - `sheets` has one sheet for each set of absences, in order, with the same cast as `cover` gives. Its printed sheets are also read back and checked against the model.
 - The number of sets of each size in the table of `risks`, and the order of its list.
-- How ties go: between lessons, and between equally good casts, where the search picks the same one as src/plain.tests.
+- How ties go: between lessons, and between equally good casts, where the search without `--turn` picks the same one as src/plain.tests.
 - The reason that `teach` gives when it names no lesson.
 - That every command finishes within seconds on 64 performers, in test/largest.sh.
 
