@@ -105,37 +105,41 @@ Where most sets cancel the show, `risks` and `teach` take up to 0.2 s, and `shee
 ## What's proved, and what's tested
 A *cover* fills each role once with someone present who knows it, and gives nobody two roles. A *true failure* names a group of roles and everyone present who knows one of them, and there are fewer of those people than roles.
 
+A lesson is *allowed* if a learner line lists it, or the file has no such lines. It *saves* a set of absences that cancels the show without it, and wouldn't with it. The *better* of two lessons saves more absences of one person, or if they tie, more of two, and so on. It may save fewer sets in all.
+
 **Proved,** for every company
 - Every file that's accepted gives a usual cast that's a cover.
 - In a file that's accepted, every `#` in a performer's name has a digit straight after it.
-- For any absences, the search gives a cover or a true failure, and never fails its own checks. When there's a failure, no cast at all could perform the show.
+- For any absences, the answer is a cover or a true failure. When it's a failure, no cast at all could perform the show.
 - Nobody is moved when nobody is absent. Otherwise no cover has fewer roles change hands than the one that's chosen.
-- With `--turn`, the answer is still a true failure, or a cover with as few roles changing hands as any. It's the answer without the option if the show can't go on, or the performer is already in place of someone. Otherwise they get the first role that changes hands in that answer and that some such cover gives them. If there's none, the answer is unchanged.
-- The line `No turn for NAME tonight.` is worded just when the show goes on and the cast doesn't have them in place of someone.
-- Each sheet that `sheets` writes after the usual cast is, byte for byte, the wording in src/wording.stet of a cover or a true failure, for the absences in its heading. That includes its list of scenes. It holds for the sheets that are cut from a draft, and for those that are worded plainly because a name is long.
-- `risks` finds every dangerous combination up to the size that you ask for, and nothing else. So any such set that cancels the show contains one that it found. Each is under roles that it leaves one person short, and the counts of canceling and of dangerous sets are exact.
+- With `--turn`, the answer is still a true failure, or a cover with as few roles changing hands as any.
+- The performer whose turn it is gets the first role that will do, as "Taking turns" describes. The answer is unchanged if none will, if they're already in place of someone, or if the show can't go on.
+- The line `No turn for NAME tonight.` is chosen just when the show goes on and the cast doesn't have them in place of someone.
+- After the usual cast, each sheet from `sheets` gives a cover or a true failure for the absences in its heading, with the right scenes. Its text is exactly what src/wording.stet sets out.
+- `risks` finds every dangerous combination up to the size that you ask for, and nothing else. So any set of up to that size that cancels the show contains one that it found. Each is listed under roles that it leaves one person short, and the counts of canceling and of dangerous sets are exact.
 - Each lesson that `teach` finds is allowed, saves just as many sets of each size as it says, and has its role's best allowed pupil. A role is listed just when an allowed lesson of it could save a set, and no allowed lesson does better than the first.
 - Each row of a plan has the exact counts of canceling sets, as `risks` does, for the company with the lessons so far learned.
-- Each lesson of a plan is allowed, saves a set, and keeps within `--lessons` and `--each`. No other such lesson does better at that step, and the plan only stops early if there's none.
-- A plan's choice among the three last lines is the true one.
+- Each lesson of a plan saves a set, and keeps within `--lessons` and `--each`. It's allowed, no allowed lesson within those limits does better at that step, and the plan only stops early if none would save a set.
+- A plan picks the right one of its three last lines.
 
 **Where the proofs stop**
-- They're about the company as it was read. They don't say that it's the one in the file.
-- For `cover`, `risks`, `teach`, `plan` and the usual cast in `sheets`, they end at the answer, before it's put into words. The line about having no turn is the one exception.
-- They say that the sheets which `sheets` writes are true, and not that every set gets one. Drafted sheets are followed through the buffer that they're printed from, and plain ones only until they're worded.
-- They don't say that a command finishes. Nor do they rule out a stop at a check outside the search, such as of the room for a sheet or the size of a count.
+- They're about the company, the names and the options as they were read. They don't say that those are what you wrote.
+- After a plan's first lesson, they take "allowed" from the plan's own copy of the learner lines. That this copy still matches the file's is only tested.
+- They end before an answer is put into words, except for the line about having no turn, and the sheets that `sheets` gives after the usual cast.
+- They don't say that `sheets` prints a sheet for every set. With the long names that "Speed" mentions, they cover a sheet's text but not the printing of it.
+- They don't say that a command finishes. The search for a cover can't crash, but that isn't proved of the rest of the program.
 
-**Checked as the program runs,** although these are proved to pass. A wrong answer would stop the program before it was printed.
+**Checked as the program runs,** although these are proved to pass. A cast that isn't a cover, or a failure that isn't true, would stop the program before it was printed.
 - The cast that `cover` prints, and the usual cast.
 - Every failure that `cover` or `sheets` prints, and the failure behind every combination that `risks` lists.
 - That each person in a chain of moves is present, and knows their new role.
 
 **Only tested,** mostly against a plain model in src/model.tests
-- Reading the file and the absent people's names. That includes matching a name however it was typed, and that a mistyped colon, comma or line ending is refused or harmless.
+- Reading the file and the absent people's names, with the usual slips in a colon, a comma or a line ending, and the usual ways to type a name. Some others get through, as REVIEWS.md shows: `O´Neil` and `O'Neil` are two people, and `performer Bo (Mate)` knows no roles.
 - That learner lines are read as written or refused, and change nothing else about the company. So it's tested that they never count as cover.
 - That `--turn` reaches the search as it was given or is refused, and that the line about having no turn is printed after the sheet. That someone with no usual role always gets a role that changes hands, if they know one.
-- That `--lessons`, `--each` and `--up-to` reach the plan as they were given.
-- That a note in a performer's or a learner's line is refused or harmless unless it begins with a digit, and that names such as `Swing #2` and `Prelude in C#` are accepted.
+- That `--lessons`, `--each` and `--up-to` are used as they were given.
+- That a note after a `#` in a performer's or a learner's line is refused or harmless unless it begins with a digit, and that names such as `Swing #2` and `Prelude in C#` are accepted. Other notes aren't caught: `performer Bo (learning): Mate` counts as cover.
 - The exit codes, including that of an answer or help that can't be written, and the words and tables of the answers above. The sheet that `cover` prints is read back and checked against the model.
 - `sheets` has one sheet for each set of absences, in order, with the same cast as `cover` gives. Its printed sheets are also read back and checked against the model.
 - The number of sets of each size in the table of `risks`, and the order of its list.
