@@ -37,3 +37,40 @@ Each of these is a gap that README.md or NOTES.md names, or is close to one. I s
 - Odd options and names, and 27 pairs of ways to type a name.
 - Files that are empty, cut short, doubled, in UTF-16, behind a link or piped in slowly, the program's own output as its input, a full disk, and a reader that stalls for 75 s.
 - One planted slip, in a copy: a lesson that makes the program forget the learner lines. `plan` then gave a lesson that the file rules out, and every claim was still proved, though src/plans.tests caught it. The committed program doesn't have this fault, but that part of rule 9 is only tested.
+
+## 2027-01-07, a second look at the same code
+
+I found no new bug. The one above is still there, and the Hawaiian `Kaʻiulani` (U+02BB) and `Ka'iulani` are another such pair.
+
+### For the owner to decide
+These are in addition to the five above. I saw each happen.
+
+1. **A wrapped line that begins with `#` is lost without warning.** Scenes can be numbered as songs often are, but then this role's second line is taken for a comment:
+
+        scene #1 Opening
+        scene #2 Storm
+        scene #3 Finale
+        role Mate: #1 Opening,
+            #2 Storm, #3 Finale
+        performer Ada: *Mate
+        performer Bo: Mate
+
+   `cover FILE Ada` says "Scenes to rehearse: #1 Opening", so Bo goes on with two scenes unrehearsed. With the `#`s taken out, the wrapped line is refused. Should this one be refused too?
+2. **Are these one name, or merely alike?** Each pair is two people today. So if the Mate is known only to `Ștefan` and `Ştefan`, `risks --up-to 1` says "The show goes on in every case." NOTES.md says that names match regardless of case and of how an accent was typed, but also that Zoe and Zoë differ.
+   - `Ștefan` (U+0218) and `Ştefan` (U+015E), from the new and the old Romanian keyboard.
+   - `Νίκος` and `ΝΙΚΟΣ`, since Greek is written in capitals without its accents.
+   - `علی` and `علي`, from a Persian and an Arabic keyboard.
+   - `Swing 2` and `Swing ２`, or `タナカ` and `ﾀﾅｶ`, which differ only in width.
+3. **Two people on one line become a third.** If Bo and Cy have lines of their own, and `performer Bo & Cy: Mate` is added, then `cover FILE Ada Bo Cy` puts "Bo & Cy" on in place of Ada. With a comma between them, the line is refused.
+4. **A second `--turn` drops the first without a word,** as NOTES.md says. In the Lighthouse, `Dev Eve --turn Ivy --turn "Hana Ito"` leaves Ivy off, with no "No turn" line, although both could have gone on.
+5. **An invisible direction mark in a name gets the file refused.** Text that's pasted from Hebrew or Arabic often has one (U+200E or U+200F). NOTES.md says that invisible characters don't count, and the message blames "a tab or another control character", which the user can't see.
+6. **A plan can take 10 s, where README.md's slowest is 3.5 s.** I searched for slow companies, and got 60 roles in a ring, each known to about three people, with 4 performers who have no usual role. `teach` took 0.5 s, against the 0.2 s in README.md. With a few learner lines, `plan --lessons 20 --each 1` took 10 s, or 8.6 s in a release build. That's still seconds, and I wouldn't expect a real company like it.
+
+### What I tried
+The first review compared answers only for companies of up to 10, so I began with large ones.
+
+- An independent model, on 200 companies of 11 to 64, with up to 64 scenes and names in several scripts. I read back all 16.7 million sheets from `sheets`, worked out the whole text of `risks` from them, and checked the fewest moves of a sample, and of 8,400 turns, by the Hungarian method. All agreed, and so did a release build on 40 of those companies.
+- Plans for 100 companies of 64 performers and up to 14 roles, at `--up-to 2`, against trying every lesson at every step. The lessons, ties, counts and last lines all agreed.
+- Whether "No further lesson would help." can hide lessons that only help together. In 26,000 small plans that ended so, learning every allowed lesson at once saved nothing more.
+- Output to a terminal, a socket and a pipe that doesn't block, while being stopped and continued, up to a limit on the file's size, and with standard error closed or full. It came whole, or else the exit code was 2.
+- Tables with wide, combining and right-to-left names, names that look like options or like the program's own words, arguments and files that aren't UTF-8, and about 20 more slips in a file.
