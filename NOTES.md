@@ -1,8 +1,7 @@
 # Notes
 
 ## Open questions
-1. **May a turn make more roles change hands?** In the Lighthouse with Dev out, Fin knows the Mate. But if he takes it, someone has to take his Ghost, so two roles change hands where one would do. The ticket for `--turn` would move him, and rule 4 forbids it. The ticket doesn't lift that rule, so for now the answer is `No turn for Fin tonight.` Someone with no usual role is never held back by this.
-2. **If the first role that a performer could take won't do, should they get a later one?** Taking the first may leave their own role with nobody to play it, or break rule 4. For now they get the first that will do, and no turn only if none will.
+None.
 
 ## Rules that must always hold
 1. A cover sheet fills each role once, with someone who is present and knows it.
@@ -21,9 +20,10 @@
 - A star marks the usual cast, and a role with no star is refused.
 - Nobody plays two roles, even two that share no scene. So scenes never decide whether the show goes on.
 - Lessons are ranked by the absences of one person that they save, then of two, and so on.
-- Names that are merely alike, such as Zoe and Zoë, are two people. So are two that differ by a Latin and a Cyrillic letter of the same shape.
+- Names that are merely alike, such as Zoe and Zoë, are two people. So are `Ștefan` and `Ştefan`, `Νίκος` and `ΝΙΚΟΣ`, and two that differ by Persian and Arabic yeh, by the width of a letter or a digit, or by a Latin and a Cyrillic letter of the same shape.
+- `Bo & Cy` and `Bo (learning)` are each one name.
 - Names match regardless of case, spacing, invisible characters, and how an accent, a quote or a hyphen was typed. Turkish dotted and dotless i count as one letter. Two performers, roles or scenes can't have names that match.
-- A name needs something visible. It can't have a comma, a star or a control character, and only a scene's can have a colon.
+- A name needs something visible. It can't have a comma, a star or a control character, and only a scene's can have a colon. A direction mark is a control character.
 - The file's lines can come in any order, and names are printed in the order that they were declared.
 - Lines end with LF or CR LF. Any other line break inside a line is refused, even in a comment.
 - A scene or a role has to be declared on a line of its own, so that a misspelling is refused. So is a file with no roles.
@@ -31,6 +31,7 @@
 - Naming an absent person twice counts once.
 - A failure names every role that could be the one left empty, even if those are separate problems. The scenes at risk are the scenes of those roles.
 - The scenes to rehearse are those with a role that changes hands.
+- A turn never makes more roles change hands. If the first role won't do for that reason, or would leave another empty, the performer gets the first later one that will.
 - Once a performer takes a role for their turn, the others are filled afresh. So whoever they displace may cover another role, in place of someone who'd have gone on without `--turn`.
 - If `--turn` is given twice, the last one counts, as with the other options.
 - `sheets` begins with the whole usual cast, and after that lists only the roles that change hands. Each set gets the same cast as from `cover` without `--turn`. It exits with 0 even if some sets cancel the show.

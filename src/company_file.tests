@@ -71,6 +71,25 @@ test "a learner's name can't hold a note, even if it matches a performer's" {
   expect refusal(file + "{name}: Mate").starts_with("4: a comment has to be a whole line")
 }
 
+test "names that are merely alike differ, and two people or a note in brackets are one name" {
+  (name, other) = each(
+    ("\u{218}tefan", "\u{15e}tefan"),
+    ("Νίκος", "ΝΙΚΟΣ"),
+    ("\u{639}\u{644}\u{6cc}", "\u{639}\u{644}\u{64a}"),
+    ("Swing 2", "Swing ２"),
+    ("タナカ", "ﾀﾅｶ"),
+    ("Bo", "Bo & Cy"),
+    ("Bo", "Bo (learning)"),
+  )
+  performers = parse("role Mate\nperformer {name}: *Mate\nperformer {other}: Mate").performers
+  expect performers.list(performers.all()) == "{name}, {other}" and performers.find(other) == 1
+}
+
+test "a name can't have a direction mark" {
+  expect refusal("{each(Kind.all).name} Bo{each("\u{200e}", "\u{200f}")}:")
+    == "1: a name can't have a tab or another control character"
+}
+
 test "a file from Windows reads the same" {
   expect parse("\u{feff}" + small.replace("\n", "\r\n")).learned == parse(small).learned
 }

@@ -223,6 +223,47 @@ test "there's no turn if it would move more people, or needs a role still to be 
   })
 }
 
+// As the Captain, Fin would leave the Mate to Cy, whose own role would be a fourth to change hands.
+test "if the first role won't do for a turn, a later one is taken" with scenarios {
+  with_tool(() => {
+    write_file(
+      "later",
+      """
+        scene Harbor
+        scene Tavern
+        scene Galley
+        scene Storm
+        role Captain: Harbor
+        role Mate: Tavern
+        role Cook: Galley
+        role Ghost: Storm
+        performer Ada: *Captain
+        performer Bo: *Mate
+        performer Cy: Mate, *Cook
+        performer Fin: Captain, Mate, *Ghost
+        performer Gus: Captain
+        performer Hana: Cook
+        performer Ivy: Ghost
+
+        """,
+    )
+    expect run_command("cover later Ada Bo --turn Fin") == CommandResult {
+      stdout: """
+        Absent: Ada, Bo
+        The show goes on.
+
+        Captain  Gus  in place of Ada
+        Mate     Fin  in place of Bo
+        Cook     Cy
+        Ghost    Ivy  in place of Fin
+
+        Scenes to rehearse: Harbor, Tavern, Storm
+
+        """,
+    }
+  })
+}
+
 test "a turn adds nothing to a failure" with scenarios {
   with_tool(() => {
     expect run_command("cover show Bea Eve --turn Ivy") == CommandResult {
