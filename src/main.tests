@@ -597,6 +597,20 @@ test "someone who is listed twice can't stand in for herself" with scenarios {
   })
 }
 
+test "a quote or a hyphen doesn't let one person take two roles" with scenarios {
+  with_tool(() => {
+    (name, again) = each(
+      ("Pat O'Neil", "Pat O´Neil"),
+      ("Jo \"Red\" Lee", "Jo „Red“ Lee"),
+      ("Anne-Marie", "Anne\u{2212}Marie"),
+    )
+    cast = "role Captain\nrole Mate\nperformer Ada: *Captain\nperformer Bo: *Mate\n"
+    write_file("twice", cast + "performer {name}: Captain\nperformer {again}: Mate\n")
+    expect run_command("cover twice Ada Bo")
+      == refused("twice:6: there is already a performer called {again}")
+  })
+}
+
 test "names that are merely alike are two people" with scenarios {
   with_tool(() => {
     write_file("alike", "role Mate\nperformer Zoe: *Mate\nperformer Zoë: Mate\n")
