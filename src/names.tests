@@ -44,15 +44,37 @@ test "no letter's other case makes a second name" {
   }
 }
 
+// Unicode 17's Quotation_Mark and Dash properties, written out so as not to rest on the library.
+const quotation_marks =
+  "\"'«»‘’‚‛“”„\u{201f}‹›⹂「」『』\u{301d}\u{301e}\u{301f}﹁﹂﹃﹄\u{ff02}＇｢｣"
+
+const dashes = "-\u{58a}\u{5be}\u{1400}\u{1806}\u{2010}\u{2011}\u{2012}\u{2013}\u{2014}\u{2015}"
+  + "\u{2053}\u{207b}\u{208b}\u{2212}\u{2e17}\u{2e1a}\u{2e3a}\u{2e3b}\u{2e40}\u{2e5d}\u{301c}"
+  + "\u{3030}\u{30a0}\u{fe31}\u{fe32}\u{fe58}\u{fe63}\u{ff0d}\u{10d6e}\u{10ead}"
+
+// Unicode holds the last two, which are Greek accents, to be the same characters as the first two.
+const typed_for_quotes = "\u{60}\u{b4}\u{2bb}\u{2bc}\u{2032}\u{2033}\u{1fef}\u{1ffd}"
+
+test "all quotes are one character, all dashes are another, and nothing else is either" {
+  var names = Names.new(), quotes_found = Set<Char>(), dashes_found = Set<Char>()
+  expect names.add("a'b") == 0 and names.add("a-b") == 1
+  for char in every_char() {
+    index = names.find("a{char}b") else continue
+    _ = if index == 0 { quotes_found.add(char) } else { dashes_found.add(char) }
+  }
+
+  expect quotes_found == Set.of((quotation_marks + typed_for_quotes).char_list())
+  expect dashes_found == Set.of(dashes.char_list())
+}
+
 // Each row has the ways to type one thing, and no two rows are the same thing.
 const ways_to_type: List<List<Text>> = [
   ["e", "E", "e\u{200b}"],
   ["é", "É", "e\u{301}"],
   ["è", "E\u{300}"],
   ["i", "I", "İ", "I\u{307}", "ı"],
-  ["'", "’", "‘", "ʼ"],
-  ["\"", "“", "”"],
-  ["-", "\u{2010}", "\u{2011}", "–", "—"],
+  (quotation_marks + typed_for_quotes).char_list().map(char => "{char}"),
+  dashes.char_list().map(char => "{char}"),
   [" e", "  e", "\u{a0}e"],
 ]
 
