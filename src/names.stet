@@ -47,7 +47,7 @@ pub fn Names.find_at_end(self, text: Str) -> Index? {
 }
 
 // Leaves out what depends on how a name was typed: its case, the form of its accents, its spacing,
-// invisible characters and fancy punctuation. Otherwise one person could be listed as two.
+// invisible characters and the form of a quote or a hyphen. Otherwise one person could be two.
 fn key_of(name: Str) -> Text {
   var visible = "", key = ""
   for char in name.chars {
@@ -61,14 +61,25 @@ fn key_of(name: Str) -> Text {
   key.replace("ı", "i").replace("i\u{307}", "i")
 }
 
-// Undoes what a word processor does to quotes and hyphens.
+// These accents, letters and primes are often typed in place of a quote.
+const quote_stand_ins = "\u{60}\u{b4}\u{2bb}\u{2bc}\u{2032}\u{2033}"
+
+const quote_forms = Set.of(chars_with("Quotation_Mark") + quote_stand_ins.char_list())
+const hyphen_forms = Set.of(chars_with("Dash"))
+
 fn plain_form(char: Char) -> Char {
-  match char {
-    '‘' | '’' | 'ʼ' => '\''
-    '“' | '”' => '"'
-    '\u{2010}'..='\u{2014}' => '-'
-    else => char
+  if quote_forms.has(char) { '\'' } else if hyphen_forms.has(char) { '-' } else { char }
+}
+
+// Returns every character that has one of Unicode's properties.
+fn chars_with(property: Str) -> List<Char> {
+  ranges = unicode.property_ranges(property) else panic("the property is one of Unicode's")
+  var codes = List<u32>()
+  for range in ranges.chunks(2) {
+    for code in range[0]..=range[1] { codes.push(u32(code)) }
   }
+
+  codes.filter_map(code => Char.of(code))
 }
 
 pub fn Names.count(self) -> Count { @spellings.size }
