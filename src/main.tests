@@ -630,10 +630,11 @@ test "names that are merely alike are two people" with scenarios {
 
 test "a cover isn't lost for want of a colon" with scenarios {
   with_tool(() => {
-    write_file("slip", "role Mate\nperformer Ada: *Mate\nperformer Bo Mate\n")
-    expect run_command("cover slip Ada") == refused(
-      "slip:3: Mate is a role: put a colon before it, or after it if it's part of the name"
-    )
+    line = each("performer Bo (Mate)", "performer Bo Mate.", "performer Bo Mate", "performer Bo")
+    write_file("slip", "role Mate\nperformer Ada: *Mate\n  # learning: Mate\n{line}\n")
+    advice = "someone who knows no roles is written like \"performer Cy:\""
+    expect run_command("cover slip Ada")
+      == refused("slip:4: a performer's name needs a colon after it, and {advice}")
   })
 }
 
