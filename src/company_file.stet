@@ -30,8 +30,13 @@ pub fn parse(text: Str) -> Company {
   // No note is read as part of a performer's name, unless it begins with a digit.
   claim if succeeds { are_free_of_notes(result.performers) }
 
+  // Every performer's line has a colon, so a list is never read as part of a name for want of one.
+  claim if succeeds {
+    every line in lines_of(text) { has_its_colon(unicode.trim(line).bytes) }
+  }
+
   var company = Company.new(), entries = List<Entry>(), learner_lines = List<LearnerLine>()
-  for at, raw_line in text.trim_prefix("\u{feff}").lines() {
+  for at, raw_line in lines_of(text) {
     line = unicode.trim(raw_line)
     check_is_one_line(line, at + 1)
     if line.is_empty() or line.starts_with("#") { continue }
@@ -75,6 +80,8 @@ pub fn parse(text: Str) -> Company {
   company.learners = read_learners(company, learner_lines)
   company
 }
+
+fn lines_of(text: Str) -> List<Str> { text.trim_prefix("\u{feff}").lines() }
 
 // What an editor shows as the next line would otherwise be lost in a comment.
 fn check_is_one_line(line: Str, line_number: Int) {
@@ -242,6 +249,10 @@ spec fn is_free_of_notes(name: [u8]) -> Bool {
   every at in 0..name.size {
     if name[at] == '#' { at + 1 < name.size and '0' <= name[at + 1] <= '9' }
   }
+}
+
+spec fn has_its_colon(line: [u8]) -> Bool {
+  if line.starts_with("performer") { line.has(':') }
 }
 
 spec fn count_of(company: Company, kind: Kind) -> Int {

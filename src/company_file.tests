@@ -160,6 +160,27 @@ test "a colon or a comma that's left out or mistyped never changes a list" (seed
   }
 }
 
+const colon_is_missing = "a performer's name needs a colon after it, "
+  + "and someone who knows no roles is written like \"performer Cy:\""
+
+test "a performer's line with no colon is refused for that, whatever else it has" (seed: u64) {
+  lines = Troupe.random(seed, 1, 4).file().lines().map(line => "{line}")
+  for index, line in lines {
+    if not line.starts_with("performer") { continue }
+    (head, some(list)) = line.cut(':') else panic("the model writes a colon")
+    for typed in [
+      "{head} ({list})",
+      "{head}{list}.",
+      "{head}：{list}",
+      "{head}\t{list}",
+      "\u{a0}{head}",
+    ] {
+      file = (lines[..index] + [copy typed] + lines[index + 1..]).join("\n")
+      expect refusal(file) == "{index + 1}: {colon_is_missing}"
+    }
+  }
+}
+
 test "a missing colon is reported with the whole of the role's name" {
   expect refusal("role Mate\nrole First Mate\nperformer Bo first  mate")
     == "3: First Mate is a role: put a colon before it, or after it if it's part of the name"
