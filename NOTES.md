@@ -16,6 +16,7 @@ None.
 10. A learner line never counts as cover: `cover`, `sheets` and `risks` answer as they would without it.
 11. When the show goes on, either the sheet has the performer whose turn it is in place of someone, or it ends by saying that they have no turn. It never does both.
 12. A file is never accepted with two performers whose names differ only in the form of a quote or a hyphen.
+13. A file is never accepted with a performer's line that has no colon.
 
 ## Other rules
 - A star marks the usual cast, and a role with no star is refused.
@@ -28,7 +29,7 @@ None.
 - The file's lines can come in any order, and names are printed in the order that they were declared.
 - Lines end with LF or CR LF. Any other line break inside a line is refused, even in a comment.
 - A scene or a role has to be declared on a line of its own, so that a misspelling is refused. So is a file with no roles.
-- A role can have no scenes, and a performer no roles. But if a performer's line has no colon and ends in a role, it's refused as a likely slip. Someone called Sam King, in a show that has a King, is written `performer Sam King:`.
+- A role can have no scenes, and a performer no roles. Such a role needs no colon, but the performer does, as in `performer Cy:`. A missing colon is reported before any other mistake in its line, except a misplaced `#`.
 - Naming an absent person twice counts once.
 - A failure names every role that could be the one left empty, even if those are separate problems. The scenes at risk are the scenes of those roles.
 - The scenes to rehearse are those with a role that changes hands.

@@ -17,8 +17,8 @@ pub data Mistake { line_number: Int?, message: Text }
 
 type Kind = scene | role | performer
 
-// A line's list is kept as text until every name has been declared. It's none if there's no colon.
-type Entry { line_number: Int, kind: Kind, index: Index, list: Str? }
+// A line's list is kept as text until every name has been declared.
+type Entry { line_number: Int, kind: Kind, index: Index, list: Str }
 
 // This declares nothing, so all that follows its keyword is kept as text.
 type LearnerLine { line_number: Int, rest: Str }
@@ -35,8 +35,11 @@ pub fn parse(text: Str) -> Company {
     every line in lines_of(text) { has_its_colon(unicode.trim(line).bytes) }
   }
 
+  lines = lines_of(text)
   var company = Company.new(), entries = List<Entry>(), learner_lines = List<LearnerLine>()
-  for at, raw_line in lines_of(text) {
+  for at, raw_line in lines {
+    invariant every done in 0..at { has_its_colon(unicode.trim(lines[done]).bytes) }
+
     line = unicode.trim(raw_line)
     check_is_one_line(line, at + 1)
     if line.is_empty() or line.starts_with("#") { continue }
@@ -92,6 +95,10 @@ fn check_is_one_line(line: Str, line_number: Int) {
 
 fn declare(edit company: Company, keyword: Str, rest: Str, line_number: Int) -> Entry {
   claim company.learned == old company.learned
+  claim if succeeds {
+    keyword == "scene" or keyword == "role" or (keyword == "performer" and rest.has(':'))
+  }
+
   claim if are_free_of_notes(old company.performers) { are_free_of_notes(company.performers) }
   claim if succeeds {
     result.index == count_of(old company, result.kind) and every kind: Kind {
@@ -105,7 +112,11 @@ fn declare(edit company: Company, keyword: Str, rest: Str, line_number: Int) -> 
   // A scene has no list, so its name can have a colon, as in "Act 1: Storm".
   (padded_name, list) = if kind is :scene { (rest, none) } else { rest.cut(':') }
   name = unicode.trim(padded_name)
-  if kind is :performer { check_has_no_note(name, line_number) }
+  if kind is :performer {
+    check_has_no_note(name, line_number)
+    check_has_colon(list, line_number)
+  }
+
   check_name(name, line_number)
 
   index = match kind {
@@ -120,7 +131,7 @@ fn declare(edit company: Company, keyword: Str, rest: Str, line_number: Int) -> 
     })
   }
 
-  Entry { line_number, kind, index, list }
+  Entry { line_number, kind, index, list: list else "" }
 }
 
 const blanks = ascii_set(" \t")
@@ -147,8 +158,16 @@ fn check_has_no_note(name: Str, line_number: Int) {
   }
 }
 
+// Otherwise "performer Bo (Mate)" would be someone of that name, who knows no roles.
+fn check_has_colon(list: Str?, line_number: Int) {
+  if list is none {
+    advice = "someone who knows no roles is written like \"performer Cy:\""
+    fail mistake(line_number, "a performer's name needs a colon after it, and {advice}")
+  }
+}
+
 fn read_appearances(edit company: Company, entry: Entry) {
-  for item in items_in(entry.list else "") {
+  for item in items_in(entry.list) {
     scene = look_up(company.scenes, :scene, item, entry.line_number)
     company.appearances[entry.index] |= masks.only(scene)
   }
@@ -168,9 +187,7 @@ fn read_learned_roles(edit company: Company, edit cast_roles: Roles, entry: Entr
     }
   }
 
-  if entry.list is none { check_no_colon_is_missing(company, entry) }
-
-  items = items_in(entry.list else "")
+  items = items_in(entry.list)
   if items.count(item => item.starts_with("*")) > 1 {
     fail mistake(entry.line_number, "a performer can have only one usual role")
   }
@@ -192,13 +209,6 @@ fn read_learned_roles(edit company: Company, edit cast_roles: Roles, entry: Entr
     company.set_usual_role(entry.index, role)
     cast_roles |= masks.only(role)
   }
-}
-
-// Otherwise "performer Bo Mate" would be someone called Bo Mate, who knows no roles.
-fn check_no_colon_is_missing(company: Company, entry: Entry) {
-  role = company.roles.find_at_end(company.performers.name(entry.index)) else return
-  advice = "put a colon before it, or after it if it's part of the name"
-  fail mistake(entry.line_number, "{company.roles.name(role)} is a role: {advice}")
 }
 
 // This can't change the company, so a learner line never counts as cover.

@@ -5,7 +5,7 @@ const small = """
   # The performers can come first.
   performer Ada Quill: *Captain, mate
   performer Bo:  Captain , * Mate,
-  performer New Hire
+  performer New Hire:
   learner new  hire: mate , Captain,
 
   role Captain: Harbor, Act 2: Storm
@@ -60,12 +60,12 @@ test "a mistake in a learner line is explained" {
     ("learner Ada: Mat", "there is already a learner line for Ada"),
     ("learner Bo: Mate, Cook", "there is no role called \"Cook\""),
   )
-  file = "learner ADA:\n{line}\nrole Mate\nperformer Ada: *Mate\nperformer Bo\n"
+  file = "learner ADA:\n{line}\nrole Mate\nperformer Ada: *Mate\nperformer Bo:\n"
   expect refusal(file) == "2: {message}"
 }
 
 test "a learner's name can't hold a note, even if it matches a performer's" {
-  file = "role Mate\nperformer Ada: *Mate\nperformer Swing #2\nlearner "
+  file = "role Mate\nperformer Ada: *Mate\nperformer Swing #2:\nlearner "
   expect refusal(file + "swing #2: Mate") == "accepted"
   name = each("Ada # next month", "Swing #\u{200b}2")
   expect refusal(file + "{name}: Mate").starts_with("4: a comment has to be a whole line")
@@ -98,7 +98,7 @@ test "a mistake is explained, with its line" {
   expect refusal("# nothing") == "0: there are no roles"
   expect refusal("\nsinger Ada") == "2: a line has to begin with scene, role, performer or learner"
   expect refusal("role") == "1: the name is missing"
-  expect refusal("performer Ada *Mate")
+  expect refusal("performer Ada *Mate:")
     == "1: a name can't have a comma or a star, and a list follows a colon"
   expect refusal("scene Rain, Again")
     == "1: a name can't have a comma or a star, and a list follows a colon"
@@ -125,7 +125,7 @@ test "there can be 64 of each kind, and no more" {
   expect company.learned[63] == 1 << 63 and company.appearances[63] == 1 << 63
 
   kind = each(Kind.all)
-  expect refusal(text + "{kind.name} extra") == "193: there can be at most 64 {kind.name}s"
+  expect refusal(text + "{kind.name} extra:") == "193: there can be at most 64 {kind.name}s"
 }
 
 test "a damaged file is read or refused, and never panics" (position: u16, new_byte: u8?) {
@@ -181,14 +181,16 @@ test "a performer's line with no colon is refused for that, whatever else it has
   }
 }
 
-test "a missing colon is reported with the whole of the role's name" {
-  expect refusal("role Mate\nrole First Mate\nperformer Bo first  mate")
-    == "3: First Mate is a role: put a colon before it, or after it if it's part of the name"
+test "a missing colon is reported before anything else in its line, except a misplaced #" {
+  file = "role Mate\nrole First Mate\nperformer Ada: *Mate\nperformer"
+  rest = each(" Bo first  mate", " Ada *Mate", " Ada", " Sam Viking", " Mate", " Swing #2", "")
+  expect refusal(file + rest) == "4: {colon_is_missing}"
+  expect refusal(file + "{rest} # learning").starts_with("4: a comment has to be a whole line")
 }
 
 test "a name may still end like a role" {
   file = "role King\nperformer Ada: *King\nperformer "
-  name = each("Sam King:", "Sam King: King", "Sam Viking", "King", "King Sam")
+  name = each("Sam King:", "Sam King: King", "Sam Viking:", "King:", "King Sam:")
   expect parse(file + name).performers.name(1) == name.cut(':').0
 }
 

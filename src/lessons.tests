@@ -122,7 +122,7 @@ test "a tie goes to the shorter role, and to the pupil who knows less" {
     performer Bo: *Mate
     performer Cy: *Cook
     performer Di: Cook
-    performer Ed
+    performer Ed:
     """)
   expect advise(company, company.performers.all(), 1).lessons
     == [Lesson { role: 1, pupil: 4, saves: [1] }, Lesson { role: 0, pupil: 4, saves: [1] }]

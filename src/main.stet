@@ -23,7 +23,7 @@ import ./verdict { Verdict, is_complete, is_right }
 //     role Captain: Storm
 //     performer Ada: *Captain
 //     performer Bo: Captain
-//     performer Cy
+//     performer Cy:
 //     learner Cy: Captain
 //
 // A star marks the role that a performer usually plays.

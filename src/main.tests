@@ -544,7 +544,7 @@ test "a plan has five lessons unless another number is given" with scenarios {
 test "picking one lesson at a time can miss a better combination" with scenarios {
   with_tool(() => {
     cast = "role Mate\nrole Cook\nperformer Ada: *Mate\nperformer Bo: *Cook\n"
-    idle = "performer Cy\nperformer Di\nlearner Di: Mate\nlearner Cy: Mate, Cook\n"
+    idle = "performer Cy:\nperformer Di:\nlearner Di: Mate\nlearner Cy: Mate, Cook\n"
     write_file("greedy", cast + idle)
     expect run_command("plan greedy -n 1 --each 1") == CommandResult {
       exit_code: 1,
@@ -691,7 +691,7 @@ test "a # can number a performer, and can be anywhere in a role or a scene" with
 
 test "a note on a line of its own is a comment" with scenarios {
   with_tool(() => {
-    write_file("noted", "role Mate\nperformer Ada: *Mate\n  # learning: Mate\nperformer Bo\n")
+    write_file("noted", "role Mate\nperformer Ada: *Mate\n  # learning: Mate\nperformer Bo:\n")
     expect run_command("cover noted Ada") == CommandResult {
       exit_code: 1,
       stdout: """
@@ -746,6 +746,15 @@ test "the help is that of the command that was named" with scenarios {
 
         """,
     }
+  })
+}
+
+test "the sample in the help is a file that's accepted" with scenarios {
+  with_tool(() => {
+    sample = run_command("--help").stdout.split_text("\n\n").list()[1]
+    expect sample.contains("performer Cy:\n")
+    write_file("sample", sample)
+    expect run_command("cover sample").exit_code == 0
   })
 }
 

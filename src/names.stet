@@ -35,17 +35,6 @@ pub fn Names.find(self, name: Str) -> Index? {
   @by_spelling.get(name) else @by_key.get(key_of(name))
 }
 
-// Finds the longest name that the text ends with, after a space or some punctuation.
-pub fn Names.find_at_end(self, text: Str) -> Index? {
-  key = key_of(text)
-  endings = @by_key.entry_list().filter(entry => {
-    key.strip_suffix(entry.key)?.chars.last() is some(char)
-      and (char == ' ' or unicode.is_punctuation_or_symbol(char))
-  })
-
-  endings.max_by(entry => entry.key.size)?.value
-}
-
 // Leaves out what depends on how a name was typed: its case, the form of its accents, its spacing,
 // invisible characters and the form of a quote or a hyphen. Otherwise one person could be two.
 fn key_of(name: Str) -> Text {
