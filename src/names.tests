@@ -26,6 +26,7 @@ fn expect_one_name(declared: Str, typed: Str) {
 
 test "no kind or number of spaces makes a second name" {
   for space in every_char().filter(char => char.is_space()) {
+    expect_one_name("HanaIto", "Hana{space}Ito")
     expect_one_name("Hana Ito", "Hana{space}Ito")
     expect_one_name("Hana Ito", "{space}Hana {space}Ito{space}")
   }
@@ -69,13 +70,12 @@ test "all quotes are one character, all dashes are another, and nothing else is 
 
 // Each row has the ways to type one thing, and no two rows are the same thing.
 const ways_to_type: List<List<Text>> = [
-  ["e", "E", "e\u{200b}"],
+  ["e", "E", "e\u{200b}", " e", "  e", "\u{a0}e"],
   ["é", "É", "e\u{301}"],
   ["è", "E\u{300}"],
   ["i", "I", "İ", "I\u{307}", "ı"],
   (quotation_marks + typed_for_quotes).char_list().map(char => "{char}"),
   dashes.char_list().map(char => "{char}"),
-  [" e", "  e", "\u{a0}e"],
 ]
 
 type Piece { thing: u8, way: u8 }
@@ -104,6 +104,15 @@ test "two names are the same just when they're the same things, however those we
   _ = names.add(spelled(pieces))
   is_same = pieces.map(piece => piece.row()) == others.map(piece => piece.row())
   expect (names.find(spelled(others)) == 0) == is_same
+}
+
+test "a space doesn't count anywhere in a name, even before an accent" (pieces: List<Piece>) {
+  name = spelled(pieces)
+  var before = ""
+  for char in name.chars {
+    before.push_char(char)
+    for space in [" ", "\u{3000}"] { expect_one_name(name, before + space + name[before.size..]) }
+  }
 }
 
 test "a name has to have something to see" {
