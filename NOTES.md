@@ -15,7 +15,7 @@ None.
 9. I'm never told to give a lesson that the file or my limits rule out, or that saves nothing, and none within them does better at that step.
 10. A learner line never counts as cover: `cover`, `sheets` and `risks` answer as they would without it.
 11. When the show goes on, either the sheet has the performer whose turn it is in place of someone, or it ends by saying that they have no turn. It never does both.
-12. A file is never accepted with two performers whose names differ only in the form of a quote or a hyphen.
+12. A file is never accepted with two performers whose names differ only in spaces, or in the form of a quote or a hyphen.
 13. A file is never accepted with a performer's line that has no colon.
 
 ## Other rules
@@ -24,7 +24,7 @@ None.
 - Lessons are ranked by the absences of one person that they save, then of two, and so on.
 - Names that are merely alike, such as Zoe and Zoë, are two people. So are `Ștefan` and `Ştefan`, `Νίκος` and `ΝΙΚΟΣ`, and two that differ by Persian and Arabic yeh, by the width of a letter or a digit, or by a Latin and a Cyrillic letter of the same shape.
 - `Bo & Cy` and `Bo (learning)` are each one name.
-- Names match regardless of case, spacing, invisible characters, and how an accent, a quote or a hyphen was typed. All quotes and apostrophes, single or double, count as one character, and all hyphens and dashes as another. Turkish dotted and dotless i count as one letter. Two performers, roles or scenes can't have names that match.
+- Names match regardless of case, spaces of any kind, invisible characters, and how an accent, a quote or a hyphen was typed. All quotes and apostrophes, single or double, count as one character, and all hyphens and dashes as another. Turkish dotted and dotless i count as one letter. Two performers, roles or scenes can't have names that match.
 - A name needs something visible. It can't have a comma, a star or a control character, and only a scene's can have a colon. A direction mark is a control character.
 - The file's lines can come in any order, and names are printed in the order that they were declared.
 - Lines end with LF or CR LF. Any other line break inside a line is refused, even in a comment.

@@ -35,15 +35,15 @@ pub fn Names.find(self, name: Str) -> Index? {
   @by_spelling.get(name) else @by_key.get(key_of(name))
 }
 
-// Leaves out what depends on how a name was typed: its case, the form of its accents, its spacing,
+// Leaves out what depends on how a name was typed: its case, the form of its accents, its spaces,
 // invisible characters and the form of a quote or a hyphen. Otherwise one person could be two.
 fn key_of(name: Str) -> Text {
   var visible = "", key = ""
   for char in name.chars {
-    if not unicode.is_default_ignorable(char) { visible.push_char(char) }
+    if not char.is_space() and not unicode.is_default_ignorable(char) { visible.push_char(char) }
   }
 
-  folded = unicode.nfd(unicode.name_key(unicode.words(visible).join(" ")))
+  folded = unicode.nfd(unicode.name_key(visible))
   for char in folded.chars { key.push_char(plain_form(char)) }
 
   // Turkish pairs I with ı and İ with i, so all four have to match. İ folds to i and a second dot.
