@@ -692,6 +692,60 @@ test "a comment doesn't swallow the line after it" with scenarios {
   })
 }
 
+test "a wrapped line of numbered scenes isn't taken for a comment" with scenarios {
+  with_tool(() => {
+    write_file(
+      "wrapped",
+      """
+        scene #1 Opening
+        scene #2 Storm
+        scene #3 Finale
+        role Mate: #1 Opening,
+            #2 Storm, #3 Finale
+        performer Ada: *Mate
+        performer Bo: Mate
+
+        """,
+    )
+    advice = "a list has to be on one line, and a comment can begin with # and a space"
+    expect run_command("cover wrapped Ada")
+      == refused("wrapped:5: a line can't begin with # and a digit: {advice}")
+  })
+}
+
+test "a comment can begin with any # that has no digit straight after it" with scenarios {
+  with_tool(() => {
+    write_file(
+      "songs",
+      """
+        # 2027 season
+        #songs
+        #
+        scene #1 Opening
+        scene #2 Storm
+        role Mate: #1 Opening, #2 Storm,
+        role Cook
+        performer Ada: *Mate
+        performer Cy: *Cook
+          # learning: Mate
+        performer Bo:
+
+        """,
+    )
+    expect run_command("cover songs Ada") == CommandResult {
+      exit_code: 1,
+      stdout: """
+        Absent: Ada
+        The show can't go on: 0 performers for 1 role.
+          Roles: Mate
+          Available: nobody
+          Scenes at risk: #1 Opening, #2 Storm
+
+        """,
+    }
+  })
+}
+
 test "a note after a performer's name isn't taken for a cover" with scenarios {
   with_tool(() => {
     (command, lines, line_number) = each(
