@@ -35,6 +35,11 @@ pub fn parse(text: Str) -> Company {
     every line in lines_of(text) { has_its_colon(unicode.trim(line).bytes) }
   }
 
+  // The rest of a wrapped list, such as "#2 Storm", is never skipped as a comment.
+  claim if succeeds {
+    every line in lines_of(text) { not is_numbered(unicode.trim(line).bytes) }
+  }
+
   lines = lines_of(text)
   var company = Company.new(), entries = List<Entry>(), learner_lines = List<LearnerLine>()
   for at, raw_line in lines {
@@ -263,6 +268,10 @@ spec fn is_free_of_notes(name: [u8]) -> Bool {
 
 spec fn has_its_colon(line: [u8]) -> Bool {
   if line.starts_with("performer") { line.has(':') }
+}
+
+spec fn is_numbered(line: [u8]) -> Bool {
+  line.size >= 2 and line[0] == '#' and '0' <= line[1] <= '9'
 }
 
 spec fn count_of(company: Company, kind: Kind) -> Int {

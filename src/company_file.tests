@@ -216,6 +216,18 @@ test "no line is lost, however the one before it ends" (seed: u64) {
   }
 }
 
+test "no part of a wrapped list is lost, even if names are numbered like songs" (seed: u64) {
+  plain = Troupe.random(seed, 1, 6).with_learners(seed).file()
+  file = plain.replace(" s", " #").replace(" r", " #").replace("*r", "*#")
+  expect refusal(file) == "accepted"
+  for at, byte in file.bytes {
+    if byte is not ':' | ',' { continue }
+    for wrap in ["\n", "\n   ", "\r\n\t", "\n\u{a0}"] {
+      expect_harmless_or_refused(file, file[..at + 1] + wrap + file[at + 2..])
+    }
+  }
+}
+
 test "a note never changes the company, wherever it starts in a person's line" (seed: u64) {
   lines = Troupe.random(seed, 1, 4).with_learners(seed).file().lines().map(line => "{line}")
   for index, line in lines {
@@ -246,4 +258,16 @@ test "a name is refused for a # just when it's a performer's, and no digit follo
   }
 
   expect refusal("scene {name}\nrole {name}: {name}\nperformer Ada: *{name}") == "accepted"
+}
+
+test "a line that begins with # is refused just when a digit follows, and is otherwise a comment" {
+  after = each(name_parts)
+  line = "{each("", "  ", "\t", "\u{3000}")}#{after}{each(name_parts)}"
+  file = "role Mate\nperformer Ada: *Mate\n"
+  if after == "0" or after == "9" {
+    expect refusal("{file}{line}").starts_with("3: a line can't begin with # and a digit")
+    expect refusal("\u{feff}{line}\n{file}").starts_with("1: a line can't begin with # and a digit")
+  } else {
+    expect facts(parse("{file}{line}")) == facts(parse(file))
+  }
 }
