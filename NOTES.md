@@ -16,7 +16,7 @@ None.
 10. A learner line never counts as cover: `cover`, `sheets` and `risks` answer as they would without it.
 11. When the show goes on, either the sheet has the performer whose turn it is in place of someone, or it ends by saying that they have no turn. It never does both.
 12. A file is never accepted with two performers whose names differ only in spaces, or in the form of a quote or a hyphen.
-13. A file is never accepted with a performer's line that has no colon.
+13. A file is never accepted with a performer's line that has no colon, or a line that begins with `#` and a digit from 0 to 9, indented or not.
 
 ## Other rules
 - A star marks the usual cast, and a role with no star is refused.

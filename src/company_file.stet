@@ -44,9 +44,11 @@ pub fn parse(text: Str) -> Company {
   var company = Company.new(), entries = List<Entry>(), learner_lines = List<LearnerLine>()
   for at, raw_line in lines {
     invariant every done in 0..at { has_its_colon(unicode.trim(lines[done]).bytes) }
+    invariant every done in 0..at { not is_numbered(unicode.trim(lines[done]).bytes) }
 
     line = unicode.trim(raw_line)
     check_is_one_line(line, at + 1)
+    check_is_not_wrapped(line, at + 1)
     if line.is_empty() or line.starts_with("#") { continue }
     keyword = line[..line.find_in(blanks) else line.size]
     rest = line[keyword.size..]
@@ -95,6 +97,16 @@ fn lines_of(text: Str) -> List<Str> { text.trim_prefix("\u{feff}").lines() }
 fn check_is_one_line(line: Str, line_number: Int) {
   if line.chars.any(char => char is '\r' | '\u{b}' | '\u{c}' | '\u{85}' | '\u{2028}' | '\u{2029}') {
     fail mistake(line_number, "this has an unusual line break: end each line with LF or CR LF")
+  }
+}
+
+// Otherwise the rest of a wrapped list, such as "#2 Storm, #3 Finale", would be a comment.
+fn check_is_not_wrapped(line: Str, line_number: Int) {
+  claim fails == is_numbered(line.bytes)
+
+  if line.starts_with("#") and line.get(1) is some('0'..='9') {
+    advice = "a list has to be on one line, and a comment can begin with # and a space"
+    fail mistake(line_number, "a line can't begin with # and a digit: {advice}")
   }
 }
 
