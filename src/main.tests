@@ -294,11 +294,18 @@ test "a turn is refused for a stranger or someone absent, even if the show is of
   })
 }
 
-test "the turn can be given among the absent people, and the last one counts" with scenarios {
+test "the turn can be given among the absent people" with scenarios {
   with_tool(() => {
     expected = run_command("cover show Eve Dev --turn Ivy")
     expect run_command("cover show Eve --turn Ivy Dev") == expected
-    expect run_command("cover show --turn Gus Eve Dev --turn Ivy") == expected
+    expect run_command("cover show --turn Ivy Eve Dev") == expected
+  })
+}
+
+test "a second turn doesn't drop the first" with scenarios {
+  with_tool(() => {
+    arguments = each("Dev Eve --turn Ivy --turn 'Hana Ito'", "--turn Gus Eve Dev --turn Ivy")
+    expect run_command("cover show {arguments}") == refused("--turn was given twice (see --help)")
   })
 }
 
