@@ -309,6 +309,50 @@ test "a second turn doesn't drop the first" with scenarios {
   })
 }
 
+type FewTimes = Int where 0 <= it <= 2
+
+test "a command line is refused just when it has several turns, wherever they are" (
+  counts: [FewTimes; 4],
+  is_joined: Bool,
+  shift: u8,
+) with scenarios {
+  with_tool(() => {
+    names = ["Ivy", "Ivy", "Gus", "Fin"]
+    var line = "cover", given = List<Text>()
+    for at, operand in ["show", "Dev", "Eve", ""] {
+      for _ in 0..counts[at] {
+        name = names[(Int(shift) + given.size) % names.size]
+        line.add(if is_joined { " --turn={name}" } else { " --turn {name}" })
+        given.push(name)
+      }
+
+      line.add(" {operand}")
+    }
+
+    expect run_command(line) == match given {
+      [] => run_command("cover show Dev Eve")
+      [name] => run_command("cover show Dev Eve --turn {name}")
+      else => refused("--turn was given twice (see --help)")
+    }
+  })
+}
+
+test "for the other options, the last one counts" with scenarios {
+  with_tool(() => {
+    (command, option) = each(
+      ("sheets", "--up-to"),
+      ("risks", "-n"),
+      ("teach", "--up-to"),
+      ("plan", "--up-to"),
+      ("plan", "--lessons"),
+      ("plan", "--each"),
+    )
+    result = run_command("{command} learners {option} 3 {option} 1")
+    expect result == run_command("{command} learners {option} 1")
+    expect result != run_command("{command} learners {option} 3")
+  })
+}
+
 test "only cover takes a turn, and the help shows it" with scenarios {
   with_tool(() => {
     result = run_command("{each("sheets", "risks", "teach", "plan")} show --turn Ivy")
