@@ -35,7 +35,7 @@ None.
 - The scenes to rehearse are those with a role that changes hands.
 - A turn never makes more roles change hands. If the first role won't do for that reason, or would leave another empty, the performer gets the first later one that will.
 - Once a performer takes a role for their turn, the others are filled afresh. So whoever they displace may cover another role, in place of someone who'd have gone on without `--turn`.
-- If `--turn` is given twice, the last one counts, as with the other options.
+- `--turn` is refused if it's given more than once, even with the same name. For the other options, the last one counts.
 - `sheets` begins with the whole usual cast, and after that lists only the roles that change hands. Each set gets the same cast as from `cover` without `--turn`. It exits with 0 even if some sets cancel the show.
 - `risks` groups the dangerous combinations by the roles that they leave short, beginning with the groups that the fewest absences endanger.
 - `teach` lists each role that's worth teaching, with its best allowed pupil. A tie goes to the role with fewer scenes, then the pupil who knows fewer roles, then the earlier role and pupil in the file. Learner lines count neither among the roles that a pupil knows, nor for that order.

@@ -96,6 +96,9 @@ fn run() -> Outcome {
     return :fine
   }
 
+  // The last use of an option counts, except for --turn, which is the only one that cover has.
+  if command is :cover(_, _, _) { _ = cli.read<Command>("showgo", reject_repeats: true) }
+
   match command {
     :cover(file, names, options) => print_cover(load(file), names, options.turn)
     :sheets(file, options) => print_sheets(load(file), options.up_to)
