@@ -40,13 +40,20 @@ There can be up to 64 scenes, 64 roles and 64 performers. A role lists its scene
     performer Ada Quill: *Captain
     performer Bo: *Mate, Captain
     performer Cy: Mate
+    performer Di:
+
+Every performer's line needs a colon, even if they know no roles yet. A role with no scenes doesn't need one.
+
+A list has to be on one line. So that a wrapped one such as `#2 Storm, #3 Finale` isn't taken for a comment, a line that begins with `#` and a digit from 0 to 9 is refused, indented or not. A wrapped line such as `# 2 Storm` is still a comment.
 
 A comment has to be a whole line. So that a note isn't taken for part of a name, every `#` in a performer's name must have a digit from 0 to 9 straight after it. `Swing #2` is a name, and a file with `performer Bo # learning: Mate` is refused. A note that begins with a digit, as in `Bo #2nd cover`, is still read as part of the name. The name of a role or a scene can have a `#` anywhere.
 
-Names that are merely alike, such as Zoe and Zoë, are two people. So spell each person's name one way, or she could be cast in place of herself.
+Case and spaces don't count in matching the names of performers, roles and scenes, in the file or on the command line. All quotes and apostrophes, single or double, count as one character, and all hyphens and dashes as another. So `Pat O'Neil` and `Pat O´Neil` are one name, and so are Mary Ann and Maryann. A file that declares both is refused, and a name is always printed as it was declared.
+
+Names that are merely alike, such as Zoe and Zoë, or Anne-Marie and Anne Marie, are two people. So spell each person's name one way, or she could be cast in place of herself.
 
 ## Taking turns
-`cover FILE Dev --turn Ivy` says that it's Ivy's turn to go on, so in the Lighthouse she plays the Mate in place of Dev. The option can come before or after the absent people. A name that isn't in the file, or that's also given as absent, is refused.
+`cover FILE Dev --turn Ivy` says that it's Ivy's turn to go on, so in the Lighthouse she plays the Mate in place of Dev. The option can come before or after the absent people. A name that isn't in the file, or that's also given as absent, is refused. So is a second `--turn`, even for the same person.
 
 It starts from the answer without the option.
 - If the show can't go on, or the performer is already in place of someone, that answer stands.
@@ -110,6 +117,7 @@ A lesson is *allowed* if a learner line lists it, or the file has no such lines.
 **Proved,** for every company
 - Every file that's accepted gives a usual cast that's a cover.
 - In a file that's accepted, every `#` in a performer's name has a digit straight after it.
+- In a file that's accepted, every performer's line has a colon, and no line begins with `#` and a digit, indented or not. Splitting the file into lines is only tested.
 - For any absences, the answer is a cover or a true failure. When it's a failure, no cast at all could perform the show.
 - Nobody is moved when nobody is absent. Otherwise no cover has fewer roles change hands than the one that's chosen.
 - With `--turn`, the answer is still a true failure, or a cover with as few roles changing hands as any.
@@ -135,9 +143,10 @@ A lesson is *allowed* if a learner line lists it, or the file has no such lines.
 - That each person in a chain of moves is present, and knows their new role.
 
 **Only tested,** mostly against a plain model in src/model.tests
-- Reading the file and the absent people's names, with the usual slips in a colon, a comma or a line ending, and the usual ways to type a name. Some others get through, as REVIEWS.md shows: `O´Neil` and `O'Neil` are two people, and `performer Bo (Mate)` knows no roles.
+- Reading the file and the absent people's names, with the usual slips in a colon, a comma, a line ending or a wrapped list. Some others get through: `performer Bo & Cy: Mate` is one person.
+- That names which differ only in case, in spaces, or in the form of a quote or a hyphen are one name, so that a file can't declare both. Every character of Unicode is tried as a quote and as a hyphen.
 - That learner lines are read as written or refused, and change nothing else about the company. So it's tested that they never count as cover.
-- That `--turn` reaches the search as it was given or is refused, and that the line about having no turn is printed after the sheet. That someone with no usual role always gets a role that changes hands, if they know one.
+- That `--turn` reaches the search as it was given or is refused, that a second one is refused, and that the line about having no turn is printed after the sheet. That someone with no usual role always gets a role that changes hands, if they know one.
 - That `--lessons`, `--each` and `--up-to` are used as they were given.
 - That a note after a `#` in a performer's or a learner's line is refused or harmless unless it begins with a digit, and that names such as `Swing #2` and `Prelude in C#` are accepted. Other notes aren't caught: `performer Bo (learning): Mate` counts as cover.
 - The exit codes, including that of an answer or help that can't be written, and the words and tables of the answers above. The sheet that `cover` prints is read back and checked against the model.
