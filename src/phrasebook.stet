@@ -101,14 +101,7 @@ pub fn Phrasebook.of(company: Company) -> Phrasebook {
   scenes = phrases.add_listing(company.scenes)
   spec listed = phrases
   var appearances = [scenes.select(0); capacity]
-  for role, chosen in company.appearances {
-    invariant every done in 0..role {
-      scenes.has_selection(appearances[done])
-        and appearances[done].names == company.appearances[done]
-    }
-
-    appearances[role] = scenes.select(chosen)
-  }
+  for role, chosen in company.appearances { appearances[role] = scenes.select(chosen) }
 
   changes = add_changes(edit phrases, company)
   spec with_changes = phrases
@@ -145,15 +138,16 @@ pub fn Phrasebook.of(company: Company) -> Phrasebook {
 
   // Adding a phrase leaves the earlier ones alone.
   prove book.phrases.keeps(with_names) and book.phrases.keeps(with_changes)
-  prove book.phrases.keeps(listed)
   proof book.phrases.keeps_the_listing(listed, book.scenes)
-  prove book.has_labels()
+
+  // So the names still read as they did when they were added.
   prove book.has_names(company) by {
     names_are_kept(with_names, book.phrases, listed_roles, company.roles, ", ")
     names_are_kept(with_names, book.phrases, listed_performers, company.performers, ", ")
     names_are_kept(with_names, book.phrases, last_performers, company.performers, "\n")
   }
 
+  // And so does the line for each change.
   prove book.has_changes(company) by {
     changes_are_kept(with_changes, book.phrases, changes, company)
   }

@@ -74,7 +74,6 @@ proof fn none_is_a_danger(casting: Casting, lasts: Performers) {
 
   decreases lasts.count_ones()
 
-  absences.taking_the_first_last(casting.company, casting.absent, lasts)
   if lasts != 0 {
     last = masks.lowest(lasts)
     casting.goes_on_if_full()

@@ -147,7 +147,6 @@ proof fn a_pinned_cover_is_real_or_costly(
   count = company.roles.count()
   left = role_left(company, performer, role)
   replaced = company.usual_cast[role]
-  prove cast[role] == performer
   moves_differ_at(company, cast, pinned, cast, role, left, count)
   if cast[left] == replaced {
     restored = recast(recast(cast, role, replaced), left, performer)
