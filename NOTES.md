@@ -29,7 +29,7 @@ None.
 - The file's lines can come in any order, and names are printed in the order that they were declared.
 - Lines end with LF or CR LF. Any other line break inside a line is refused, even in a comment.
 - A scene or a role has to be declared on a line of its own, so that a misspelling is refused. So is a file with no roles.
-- A role can have no scenes, and a performer no roles. Such a role needs no colon, but the performer does, as in `performer Cy:`. A missing colon is reported before any other mistake in its line, except a misplaced `#`.
+- A role can have no scenes, and a performer no roles. Such a role needs no colon, but the performer does, as in `performer Cy:`. If it's missing, that's reported before any other mistake in their name, except a misplaced `#`.
 - Naming an absent person twice counts once.
 - A failure names every role that could be the one left empty, even if those are separate problems. The scenes at risk are the scenes of those roles.
 - The scenes to rehearse are those with a role that changes hands.

@@ -35,7 +35,7 @@ pub fn parse(text: Str) -> Company {
     every line in lines_of(text) { has_its_colon(unicode.trim(line).bytes) }
   }
 
-  // The rest of a wrapped list, such as "#2 Storm", is never skipped as a comment.
+  // No line that begins with # and a digit, such as a wrapped "#2 Storm", is skipped as a comment.
   claim if succeeds {
     every line in lines_of(text) { not is_numbered(unicode.trim(line).bytes) }
   }
