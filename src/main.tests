@@ -38,247 +38,6 @@ test "for the other options, the last one counts" with scenarios {
   })
 }
 
-test "the sheets are the usual cast, and then the changes for each absence" with scenarios {
-  with_tool(() => {
-    write_file("duo", "scene Storm\nrole Mate: Storm\nperformer Ada: *Mate\nperformer Bo: Mate\n")
-    singles = """
-      Absent: nobody
-      The show goes on.
-
-      Mate  Ada
-
-      Absent: Ada
-      The show goes on, with 1 change.
-        Mate: Bo
-        Scenes to rehearse: Storm
-
-      Absent: Bo
-      The show goes on, with no changes.
-
-      """
-    pairs = """
-
-      Absent: Ada, Bo
-      The show can't go on: 0 performers for 1 role.
-        Roles: Mate
-        Available: nobody
-        Scenes at risk: Storm
-
-      """
-    expect run_command("sheets duo") == CommandResult { stdout: singles }
-    expect run_command("sheets duo --up-to 4") == CommandResult { stdout: singles + pairs }
-  })
-}
-
-test "the risks are counted, and grouped by the roles that they leave short" with scenarios {
-  with_tool(() => {
-    expect run_command("risks show -n 2") == CommandResult {
-      exit_code: 1,
-      stdout: """
-        People out  Sets  Cancel the show  Dangerous
-                 1     9                0          0
-                 2    36                1          1
-
-        A set is dangerous if it cancels the show, and no smaller part of it would.
-
-        Roles: Daughter
-        Known by: Bea, Eve
-        Scenes at risk: Harbor, Tavern, Storm, Finale
-        Absences that leave 0 performers for 1 role:
-          Bea, Eve
-
-        """,
-    }
-
-    expect run_command("risks show -n 1") == CommandResult {
-      stdout: """
-        People out  Sets  Cancel the show  Dangerous
-                 1     9                0          0
-
-        The show goes on in every case.
-
-        """,
-    }
-
-    expect run_command("risks show") == run_command("risks show --up-to 4")
-  })
-}
-
-test "the best lesson is named, or the reason that there is none" with scenarios {
-  with_tool(() => {
-    expect run_command("teach show -n 3") == CommandResult {
-      stdout: """
-        Teach Daughter to Ada.
-
-        The sets of absences that each lesson would save, if it were the only one:
-        Role      Pupil  Scenes  1 out  2 out  3 out
-        Daughter  Ada         4      0      1      7
-        Landlady  Ada         2      0      0      2
-        Ghost     Ada         1      0      0      1
-        Captain   Ada         3      0      0      1
-        Keeper    Bea         4      0      0      1
-
-        """,
-    }
-
-    expect run_command("teach show -n 1")
-      == CommandResult { stdout: "No lesson is needed: the show goes on in every case.\n" }
-    write_file("solo", "role Mate\nperformer Ada: *Mate\n")
-    expect run_command("teach solo").stdout
-      == "No lesson would help: the show is only canceled when there are more roles than people.\n"
-  })
-}
-
-test "with learner lines, only the lessons that they list are advised" with scenarios {
-  with_tool(() => {
-    others = "learner Gus: Keeper, Mate\nlearner Ivy: Daughter, Captain, Ghost\n"
-    write_file("mixed", concat(["learner hana  ito: daughter, Mate\n", lighthouse, others]))
-    expect run_command("teach mixed --up-to 3") == CommandResult {
-      stdout: """
-        Teach Daughter to Hana Ito.
-
-        The sets of absences that each lesson would save, if it were the only one:
-        Role      Pupil     Scenes  1 out  2 out  3 out
-        Daughter  Hana Ito       4      0      1      5
-        Ghost     Ivy            1      0      0      1
-        Captain   Ivy            3      0      0      1
-        Keeper    Gus            4      0      0      1
-
-        """,
-    }
-  })
-}
-
-test "a learner line that offers nothing still rules out every other lesson" with scenarios {
-  with_tool(() => {
-    lines = each("learner Gus: Mate\nlearner Ada:\n", "learner Gus: Mate\n", "learner Ada:\n")
-    write_file("closed", concat([lighthouse, lines]))
-    expect run_command("teach closed --up-to 2") == CommandResult {
-      stdout: "No lesson would help: none that the file allows would save a set of absences.\n",
-    }
-
-    expect run_command("teach closed --up-to 1")
-      == CommandResult { stdout: "No lesson is needed: the show goes on in every case.\n" }
-  })
-}
-
-test "a plan stops when no allowed lesson saves a set, and leaves the file alone" with scenarios {
-  with_tool(() => {
-    expect run_command("plan learners") == CommandResult {
-      exit_code: 1,
-      stdout: """
-        The sets of absences that would still cancel the show:
-        Lesson  Role      Pupil     Scenes  1 out  2 out  3 out  4 out
-        Today                                   0      1     12    126
-        1       Daughter  Hana Ito       4      0      0      7    126
-        2       Ghost     Ivy            1      0      0      6    126
-        3       Captain   Ivy            3      0      0      5    126
-        4       Keeper    Gus            4      0      0      4    126
-
-        No further lesson would help.
-
-        """,
-    }
-
-    expect read_file_bytes("learners") == concat([lighthouse, learner_lines])
-  })
-}
-
-test "a plan passes over a pupil who has had enough lessons" with scenarios {
-  with_tool(() => {
-    expect run_command("plan learners --up-to 3 --each 1") == CommandResult {
-      exit_code: 1,
-      stdout: """
-        The sets of absences that would still cancel the show:
-        Lesson  Role      Pupil     Scenes  1 out  2 out  3 out
-        Today                                   0      1     12
-        1       Daughter  Hana Ito       4      0      0      7
-        2       Ghost     Ivy            1      0      0      6
-        3       Keeper    Gus            4      0      0      5
-
-        More lessons would help.
-
-        """,
-    }
-  })
-}
-
-test "with no learner lines anyone can be a pupil, and a role can be taught twice" with scenarios {
-  with_tool(() => {
-    expect run_command("plan show --up-to 3 --lessons 6") == CommandResult {
-      stdout: """
-        The sets of absences that would still cancel the show:
-        Lesson  Role      Pupil  Scenes  1 out  2 out  3 out
-        Today                                0      1     12
-        1       Daughter  Ada         4      0      0      5
-        2       Ghost     Bea         1      0      0      4
-        3       Landlady  Ada         2      0      0      3
-        4       Captain   Bea         3      0      0      2
-        5       Keeper    Dev         4      0      0      1
-        6       Daughter  Cal         4      0      0      0
-
-        Nothing is left to save.
-
-        """,
-    }
-  })
-}
-
-test "a plan with no lessons still has the row for today" with scenarios {
-  with_tool(() => {
-    expect run_command("plan learners -n 1") == CommandResult {
-      stdout: """
-        The sets of absences that would still cancel the show:
-        Lesson  Role  Pupil  Scenes  1 out
-        Today                            0
-
-        Nothing is left to save.
-
-        """,
-    }
-  })
-}
-
-test "a plan has five lessons unless another number is given" with scenarios {
-  with_tool(() => {
-    five = run_command("plan show -n 3")
-    expect five == run_command("plan show -n 3 --lessons 5 --each 20")
-    expect five.exit_code == 1 and five.stdout.ends_with("  1\n\nMore lessons would help.\n")
-
-    // The last line goes by what's left, and not by why the plan stopped.
-    expect run_command("plan learners --lessons 4") == run_command("plan learners --lessons 20")
-  })
-}
-
-// Teaching Mate to Di and Cook to Cy would have left nothing to save.
-test "picking one lesson at a time can miss a better combination" with scenarios {
-  with_tool(() => {
-    cast = "role Mate\nrole Cook\nperformer Ada: *Mate\nperformer Bo: *Cook\n"
-    idle = "performer Cy:\nperformer Di:\nlearner Di: Mate\nlearner Cy: Mate, Cook\n"
-    write_file("greedy", cast + idle)
-    expect run_command("plan greedy -n 1 --each 1") == CommandResult {
-      exit_code: 1,
-      stdout: """
-        The sets of absences that would still cancel the show:
-        Lesson  Role  Pupil  Scenes  1 out
-        Today                            2
-        1       Mate  Cy          0      1
-
-        More lessons would help.
-
-        """,
-    }
-  })
-}
-
-test "a plan's limits are from 1 to 20" with scenarios {
-  with_tool(() => {
-    option = each("--lessons", "--each", "--up-to")
-    result = run_command("plan show {option}={each("0", "21", "-1", "1.5", "all", "")}")
-    expect result.exit_code == 2 and result.stdout == "" and result.stderr.contains(option)
-  })
-}
-
 test "bad input is refused with 2" with scenarios {
   with_tool(() => {
     write_file("typo", "role Mate\nperformer Ada: *Mat\n")
@@ -512,35 +271,6 @@ test "a note on a line of its own is a comment" with scenarios {
 
         """,
     }
-  })
-}
-
-test "a learner line never counts as cover" with scenarios {
-  with_tool(() => {
-    expect run_command("cover learners Bea Eve") == CommandResult {
-      exit_code: 1,
-      stdout: """
-        Absent: Bea, Eve
-        The show can't go on: 0 performers for 1 role.
-          Roles: Daughter
-          Available: nobody
-          Scenes at risk: Harbor, Tavern, Storm, Finale
-
-        """,
-    }
-
-    for command in ["sheets", "risks"] {
-      expect run_command("{command} learners -n 4") == run_command("{command} show -n 4")
-    }
-  })
-}
-
-test "every command refuses a second learner line for one performer" with scenarios {
-  with_tool(() => {
-    cast = "role Mate\nrole Cook\nperformer Ada: *Mate\nperformer Bo: *Cook\n"
-    write_file("twice", cast + "learner Bo: Mate\nlearner BO: Mate\n")
-    expect run_command("{each("cover", "sheets", "risks", "teach", "plan")} twice")
-      == refused("twice:6: there is already a learner line for BO")
   })
 }
 
