@@ -23,7 +23,7 @@ pub fn refused(message: Str) -> CommandResult {
   CommandResult { exit_code: 2, stderr: "showgo: {message}\n" }
 }
 
-test "for the other options, the last one counts" with scenarios {
+test "if an option other than --turn is repeated, the last one counts" with scenarios {
   with_tool(() => {
     (command, option) = each(
       ("sheets", "--up-to"),

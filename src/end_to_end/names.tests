@@ -2,42 +2,29 @@
 import server/scenarios { CommandResult, run_command, write_file }
 import /src/main { refused, with_tool }
 
-test "someone who is listed twice can't stand in for herself" with scenarios {
+test "someone who is listed twice can't stand in for herself, or take two roles" with scenarios {
   with_tool(() => {
     (name, again) = each(
       ("Hana Ito", "Hana  Ito"),
       ("Hana Ito", "Hana\u{a0}Ito"),
+      ("J. R. Lee", "J.R. Lee"),
+      ("田中 太郎", "田中太郎"),
+      ("Mary Ann", "Maryann"),
       ("Ada", "Ada\u{200b}"),
-      ("D'Arcy", "D’Arcy"),
       ("Işık", "IŞIK"),
-    )
-    write_file("twice", "role Mate\nperformer {name}: *Mate\nperformer {again}: Mate\n")
-    expect run_command("cover twice \"{name}\"")
-      == refused("twice:3: there is already a performer called {again}")
-  })
-}
-
-test "a quote or a hyphen doesn't let one person take two roles" with scenarios {
-  with_tool(() => {
-    (name, again) = each(
+      ("D'Arcy", "D’Arcy"),
       ("Pat O'Neil", "Pat O´Neil"),
       ("Jo \"Red\" Lee", "Jo „Red“ Lee"),
       ("Anne-Marie", "Anne\u{2212}Marie"),
     )
-    cast = "role Captain\nrole Mate\nperformer Ada: *Captain\nperformer Bo: *Mate\n"
-    write_file("twice", cast + "performer {name}: Captain\nperformer {again}: Mate\n")
-    expect run_command("cover twice Ada Bo")
-      == refused("twice:6: there is already a performer called {again}")
-  })
-}
+    message = "there is already a performer called {again}"
+    write_file("own_cover", "role Mate\nperformer {name}: *Mate\nperformer {again}: Mate\n")
+    expect run_command("cover own_cover \"{name}\"") == refused("own_cover:3: {message}")
+    expect run_command("risks own_cover --up-to 1") == refused("own_cover:3: {message}")
 
-test "a space that's left out doesn't make someone her own cover" with scenarios {
-  with_tool(() => {
-    (name, again) =
-      each(("J. R. Lee", "J.R. Lee"), ("田中 太郎", "田中太郎"), ("Mary Ann", "Maryann"))
-    write_file("twice", "role Mate\nperformer {name}: *Mate\nperformer {again}: Mate\n")
-    expect run_command("risks twice --up-to 1")
-      == refused("twice:3: there is already a performer called {again}")
+    cast = "role Captain\nrole Mate\nperformer Al: *Captain\nperformer Bo: *Mate\n"
+    write_file("two_roles", cast + "performer {name}: Captain\nperformer {again}: Mate\n")
+    expect run_command("cover two_roles Al Bo") == refused("two_roles:6: {message}")
   })
 }
 

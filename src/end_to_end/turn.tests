@@ -228,45 +228,50 @@ test "a turn is refused for a stranger or someone absent, even if the show is of
   })
 }
 
-test "the turn can be given among the absent people" with scenarios {
+test "one turn does the same wherever it is on the command line" with scenarios {
   with_tool(() => {
-    expected = run_command("cover show Eve Dev --turn Ivy")
-    expect run_command("cover show Eve --turn Ivy Dev") == expected
-    expect run_command("cover show --turn Ivy Eve Dev") == expected
-  })
-}
+    (first, second) = each(("Dev", "Eve"), ("Eve", "Dev"))
+    name = each("Ivy", "Gus", "Fin")
+    expected = run_command("cover show {first} {second} --turn {name}")
+    expect expected.exit_code == run_command("cover show {first} {second}").exit_code
 
-test "a second turn doesn't drop the first" with scenarios {
-  with_tool(() => {
-    arguments = each("Dev Eve --turn Ivy --turn 'Hana Ito'", "--turn Gus Eve Dev --turn Ivy")
-    expect run_command("cover show {arguments}") == refused("--turn was given twice (see --help)")
+    turn = each("--turn {name}", "--turn={name}")
+    expect run_command("cover {turn} show {first} {second}") == expected
+    expect run_command("cover show {turn} {first} {second}") == expected
+    expect run_command("cover show {first} {turn} {second}") == expected
+    expect run_command("cover show {first} {second} {turn}") == expected
   })
 }
 
 type FewTimes = Int where 0 <= it <= 2
 
-test "a command line is refused just when it has several turns, wherever they are" (
-  counts: [FewTimes; 4],
+// How many turns come before each of three operands, and after the last.
+type SeveralTurns = [FewTimes; 4] where it.sum() >= 2
+
+test "several turns are refused, wherever they are and whoever they're for" (
+  counts: SeveralTurns,
   is_joined: Bool,
   shift: u8,
 ) with scenarios {
   with_tool(() => {
     names = ["Ivy", "Ivy", "Gus", "Fin"]
-    var line = "cover", given = List<Text>()
+    var drawn = "", next = Int(shift)
     for at, operand in ["show", "Dev", "Eve", ""] {
       for _ in 0..counts[at] {
-        name = names[(Int(shift) + given.size) % names.size]
-        line.add(if is_joined { " --turn={name}" } else { " --turn {name}" })
-        given.push(name)
+        name = names[next % names.size]
+        drawn.add(if is_joined { "--turn={name} " } else { "--turn {name} " })
+        next += 1
       }
 
-      line.add(" {operand}")
+      drawn.add("{operand} ")
     }
 
-    expect run_command(line) == match given {
-      [] => run_command("cover show Dev Eve")
-      [name] => run_command("cover show Dev Eve --turn {name}")
-      else => refused("--turn was given twice (see --help)")
+    for arguments in [
+      drawn[..],
+      "show Dev Eve --turn Ivy --turn 'Hana Ito'",
+      "show --turn Gus Eve Dev --turn Ivy",
+    ] {
+      expect run_command("cover {arguments}") == refused("--turn was given twice (see --help)")
     }
   })
 }
