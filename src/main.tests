@@ -54,11 +54,43 @@ test "bad input is refused with 2" with scenarios {
 
 test "the help is that of the command that was named" with scenarios {
   with_tool(() => {
+    expect run_command("cover --help") == CommandResult {
+      stdout: """
+        usage: showgo cover [options] FILE [ABSENT...]
+        print the cover sheet for when these people are out (--turn NAME says whose turn it is)
+          --turn NAME  the performer whose turn it is to go on, if that moves no more people
+          -h, --help
+
+        """,
+    }
+
+    expect run_command("sheets --help") == CommandResult {
+      stdout: """
+        usage: showgo sheets [options] FILE
+        print the usual cast, and the changes to it for every set of absences
+          -n, --up-to N  the most people who are out at once (1 to 4) (1 by default)
+          -h, --help
+
+        """,
+    }
+
     expect run_command("risks --help") == CommandResult {
       stdout: """
         usage: showgo risks [options] FILE
         list the combinations of absences that would cancel the show
           -n, --up-to N  the most people who are out at once (1 to 4) (4 by default)
+          -h, --help
+
+        """,
+    }
+
+    expect run_command("plan --help") == CommandResult {
+      stdout: """
+        usage: showgo plan [options] FILE
+        plan a schedule of lessons, picking the most useful one at each step
+          -n, --up-to N  the most people who are out at once (1 to 4) (4 by default)
+          --lessons N    the most lessons in all (1 to 20) (5 by default)
+          --each N       the most lessons for one pupil, with no limit by default (1 to 20)
           -h, --help
 
         """,

@@ -139,3 +139,30 @@ test "a # can number a performer, and can be anywhere in a role or a scene" with
     }
   })
 }
+
+// Several slips at once.
+
+test "a role with no star is reported before a mistake in a learner line" with scenarios {
+  with_tool(() => {
+    write_file("slips", "learner Zed: Mate\nrole Mate\nrole Cook\nperformer Ada: *Mate, Cook\n")
+    expect run_command("teach slips")
+      == refused("slips:3: nobody usually plays Cook: mark someone with *Cook")
+  })
+}
+
+test "a star in a learner's name is reported before the missing colon" with scenarios {
+  with_tool(() => {
+    write_file("slips", "role Mate\nperformer Ada: *Mate\nperformer Bo:\nlearner Bo *Mate\n")
+    expect run_command("plan slips")
+      == refused("slips:4: a name can't have a comma or a star, and a list follows a colon")
+  })
+}
+
+test "a performer's missing colon is reported before a star, or the lack of one" with scenarios {
+  with_tool(() => {
+    write_file("slips", "role Mate\nperformer Ada: Mate\nperformer Bo *Mate\n")
+    advice = "someone who knows no roles is written like \"performer Cy:\""
+    expect run_command("plan slips")
+      == refused("slips:3: a performer's name needs a colon after it, and {advice}")
+  })
+}

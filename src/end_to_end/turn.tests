@@ -180,6 +180,48 @@ test "there's no turn if it would move more people, or needs a role still to be 
   })
 }
 
+test "someone who gets no turn stays in their usual role" with scenarios {
+  with_tool(() => {
+    expect run_command("cover show Cal Dev 'Hana Ito' --turn Fin") == CommandResult {
+      stdout: """
+        Absent: Cal, Dev, Hana Ito
+        The show goes on.
+
+        Keeper    Ada
+        Daughter  Bea
+        Captain   Gus  in place of Cal
+        Mate      Ivy  in place of Dev
+        Landlady  Eve
+        Ghost     Fin
+
+        Scenes to rehearse: Tavern, Storm, Wreck
+
+        No turn for Fin tonight.
+
+        """,
+    }
+
+    expect run_command("cover show Cal --turn Dev") == CommandResult {
+      stdout: """
+        Absent: Cal
+        The show goes on.
+
+        Keeper    Ada
+        Daughter  Bea
+        Captain   Gus  in place of Cal
+        Mate      Dev
+        Landlady  Eve
+        Ghost     Fin
+
+        Scenes to rehearse: Tavern, Storm, Wreck
+
+        No turn for Dev tonight.
+
+        """,
+    }
+  })
+}
+
 test "a turn adds nothing to a failure" with scenarios {
   with_tool(() => {
     expect run_command("cover show Bea Eve --turn Ivy") == CommandResult {
