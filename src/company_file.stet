@@ -7,6 +7,15 @@
 //     learner Ada: Cook
 //
 // A star marks the role that a performer usually plays. A learner could be taught the roles listed.
+//
+// A file is refused for the first mistake that these steps find:
+// 1. Line by line: an unusual line break, a leading # and digit, an unknown keyword, and then a
+//    name that's badly written, missing, taken or one too many. Learner lines are put aside.
+// 2. Having no roles.
+// 3. List by list: two stars, and then an undeclared name or a role that already has a star.
+// 4. A role with no star.
+// 5. Learner line by learner line: a badly written name, a star, an undeclared performer, a second
+//    line for them, and then an undeclared role.
 import unicode
 import ./company { Company, Learners, Roles }
 import ./masks { Index, has }
@@ -37,72 +46,69 @@ pub fn parse(text: Str) -> Company {
 
   // No line that begins with # and a digit, such as a wrapped "#2 Storm", is skipped as a comment.
   claim if succeeds {
-    every line in lines_of(text) { not is_numbered(unicode.trim(line).bytes) }
+    every line in lines_of(text) { not begins_with_hash_and_digit(unicode.trim(line).bytes) }
   }
 
-  lines = lines_of(text)
-  var company = Company.new(), entries = List<Entry>(), learner_lines = List<LearnerLine>()
-  for at, raw_line in lines {
-    invariant every done in 0..at { has_its_colon(unicode.trim(lines[done]).bytes) }
-    invariant every done in 0..at { not is_numbered(unicode.trim(lines[done]).bytes) }
-
-    line = unicode.trim(raw_line)
-    check_is_one_line(line, at + 1)
-    check_is_not_wrapped(line, at + 1)
-    if line.is_empty() or line.starts_with("#") { continue }
-    keyword = line[..line.find_in(blanks) else line.size]
-    rest = line[keyword.size..]
-    if keyword == "learner" {
-      learner_lines.push(LearnerLine { line_number: at + 1, rest })
-    } else {
-      entries.push(declare(edit company, keyword, rest, at + 1))
-    }
-  }
-
-  if company.roles.count() == 0 {
-    fail Mistake { line_number: none, message: "there are no roles" }
-  }
-
-  var cast_roles: Roles = 0
-  for at, entry in entries {
-    invariant has_no_strangers(company) and declares_each_name(entries, company)
-    invariant is_cast_so_far(company, cast_roles)
-    invariant every later in at..entries.size {
-      if entries[later].kind is :performer {
-        has_no_role_yet(company, cast_roles, entries[later].index)
-      }
-    }
-
-    match entry.kind {
-      :scene => {}
-      :role => read_appearances(edit company, entry)
-      :performer => read_learned_roles(edit company, edit cast_roles, entry)
-    }
-  }
-
-  for entry in entries {
-    if entry.kind is :role and not has(cast_roles, entry.index) {
-      name = company.roles.name(entry.index)
-      fail mistake(entry.line_number, "nobody usually plays {name}: mark someone with *{name}")
-    }
-  }
-
+  // The order of these steps, and of the checks within each, decides which mistake is reported.
+  var company = Company.new()
+  (entries, learner_lines) = declare_names(edit company, lines_of(text))
+  refuse_no_roles(company)
+  cast_roles = read_lists(edit company, entries)
+  refuse_role_with_no_star(company, entries, cast_roles)
   company.learners = read_learners(company, learner_lines)
   company
 }
 
 fn lines_of(text: Str) -> List<Str> { text.trim_prefix("\u{feff}").lines() }
 
+// The first pass, which declares the names.
+
+fn declare_names(edit company: Company, lines: [Str]) -> (List<Entry>, List<LearnerLine>) {
+  claim company.learned == old company.learned
+  claim if are_free_of_notes(old company.performers) { are_free_of_notes(company.performers) }
+  claim if succeeds and (old company).roles.count() == 0 { declares_each_name(result.0, company) }
+  claim if succeeds {
+    every line in lines {
+      has_its_colon(unicode.trim(line).bytes)
+        and not begins_with_hash_and_digit(unicode.trim(line).bytes)
+    }
+  }
+
+  var entries = List<Entry>(), learner_lines = List<LearnerLine>()
+  for at, raw_line in lines {
+    invariant every done in 0..at { has_its_colon(unicode.trim(lines[done]).bytes) }
+    invariant every done in 0..at {
+      not begins_with_hash_and_digit(unicode.trim(lines[done]).bytes)
+    }
+
+    (line, line_number) = (unicode.trim(raw_line), at + 1)
+    refuse_unusual_line_break(line, line_number)
+    refuse_leading_hash_and_digit(line, line_number)
+    if line.is_empty() or line.starts_with("#") { continue }
+    keyword = line[..line.find_in(blanks) else line.size]
+    rest = line[keyword.size..]
+    if keyword == "learner" {
+      learner_lines.push(LearnerLine { line_number, rest })
+    } else {
+      entries.push(declare(edit company, keyword, rest, line_number))
+    }
+  }
+
+  (entries, learner_lines)
+}
+
+const blanks = ascii_set(" \t")
+
 // What an editor shows as the next line would otherwise be lost in a comment.
-fn check_is_one_line(line: Str, line_number: Int) {
+fn refuse_unusual_line_break(line: Str, line_number: Int) {
   if line.chars.any(char => char is '\r' | '\u{b}' | '\u{c}' | '\u{85}' | '\u{2028}' | '\u{2029}') {
     fail mistake(line_number, "this has an unusual line break: end each line with LF or CR LF")
   }
 }
 
 // Otherwise the rest of a wrapped list, such as "#2 Storm, #3 Finale", would be a comment.
-fn check_is_not_wrapped(line: Str, line_number: Int) {
-  claim fails == is_numbered(line.bytes)
+fn refuse_leading_hash_and_digit(line: Str, line_number: Int) {
+  claim fails == begins_with_hash_and_digit(line.bytes)
 
   if line.starts_with("#") and line.get(1) is some('0'..='9') {
     advice = "a list has to be on one line, and a comment can begin with # and a space"
@@ -126,15 +132,15 @@ fn declare(edit company: Company, keyword: Str, rest: Str, line_number: Int) -> 
   kind = Kind.from_name(keyword)
     else fail mistake(line_number, "a line has to begin with scene, role, performer or learner")
 
-  // A scene has no list, so its name can have a colon, as in "Act 1: Storm".
-  (padded_name, list) = if kind is :scene { (rest, none) } else { rest.cut(':') }
-  name = unicode.trim(padded_name)
-  if kind is :performer {
-    check_has_no_note(name, line_number)
-    check_has_colon(list, line_number)
+  (name, list) = match kind {
+    // A scene has no list, so its name can have a colon, as in "Act 1: Storm".
+    :scene => (read_name(rest, line_number), "")
+    :role => {
+      (padded_name, scenes) = rest.cut(':')
+      (read_name(padded_name, line_number), scenes else "")
+    }
+    :performer => read_person(:performer, rest, line_number)
   }
-
-  check_name(name, line_number)
 
   index = match kind {
     :scene => company.scenes.add(name)
@@ -148,23 +154,53 @@ fn declare(edit company: Company, keyword: Str, rest: Str, line_number: Int) -> 
     })
   }
 
-  Entry { line_number, kind, index, list: list else "" }
+  Entry { line_number, kind, index, list }
 }
 
-const blanks = ascii_set(" \t")
+fn refuse_no_roles(company: Company) {
+  claim succeeds == (company.roles.count() > 0)
 
-fn check_name(name: Str, line_number: Int) {
-  if name.has(',') or name.has('*') {
-    fail mistake(line_number, "a name can't have a comma or a star, and a list follows a colon")
+  if company.roles.count() == 0 {
+    fail Mistake { line_number: none, message: "there are no roles" }
   }
+}
 
-  if name.chars.any(char => char.is_unsafe_to_print()) {
-    fail mistake(line_number, "a name can't have a tab or another control character")
-  }
+// Names.
+
+// Reads the name of a scene or a role.
+fn read_name(padded_name: Str, line_number: Int) -> Str {
+  name = unicode.trim(padded_name)
+  refuse_comma_star_or_control(name, line_number)
+  name
+}
+
+type Person = performer | learner
+
+// Returns the name and the list in a person's line. It needs a colon, or else "performer Bo (Mate)"
+// would be someone of that name, who knows no roles.
+fn read_person(person: Person, rest: Str, line_number: Int) -> (Str, Str) {
+  claim if succeeds { rest.has(':') and is_free_of_notes(result.0.bytes) }
+
+  (padded_name, after_colon) = rest.cut(':')
+  name = unicode.trim(padded_name)
+  refuse_note(name, line_number)
+
+  // The order differs, so that "learner Bo *Mate" is refused for its star, and "performer Bo *Mate"
+  // for its missing colon.
+  if person is :learner { refuse_comma_star_or_control(name, line_number) }
+  list = after_colon else fail mistake(line_number, colon_is_needed(person))
+  if person is :performer { refuse_comma_star_or_control(name, line_number) }
+  (name, list)
+}
+
+table colon_is_needed(person: Person) -> Text {
+  :learner   => "a learner's name needs a colon after it"
+  :performer => "a performer's name needs a colon after it, "
+    + "and someone who knows no roles is written like \"performer Cy:\""
 }
 
 // Otherwise "performer Bo # learning: Mate" would be someone who knows Mate. "Swing #2" is a name.
-fn check_has_no_note(name: Str, line_number: Int) {
+fn refuse_note(name: Str, line_number: Int) {
   claim succeeds == is_free_of_notes(name.bytes)
 
   for at, byte in name.bytes {
@@ -175,12 +211,43 @@ fn check_has_no_note(name: Str, line_number: Int) {
   }
 }
 
-// Otherwise "performer Bo (Mate)" would be someone of that name, who knows no roles.
-fn check_has_colon(list: Str?, line_number: Int) {
-  if list is none {
-    advice = "someone who knows no roles is written like \"performer Cy:\""
-    fail mistake(line_number, "a performer's name needs a colon after it, and {advice}")
+fn refuse_comma_star_or_control(name: Str, line_number: Int) {
+  if name.has(',') or name.has('*') {
+    fail mistake(line_number, "a name can't have a comma or a star, and a list follows a colon")
   }
+
+  if name.chars.any(char => char.is_unsafe_to_print()) {
+    fail mistake(line_number, "a name can't have a tab or another control character")
+  }
+}
+
+// The second pass, which reads the lists.
+
+// Returns the roles that have a star.
+fn read_lists(edit company: Company, entries: [Entry]) -> Roles {
+  proved require has_no_strangers(company) and declares_each_name(entries, company)
+  claim if succeeds {
+    has_no_strangers(company) and is_cast_so_far(company, result)
+  }
+
+  var cast_roles: Roles = 0
+  for at, entry in entries {
+    invariant has_no_strangers(company) and declares_each_name(entries, company)
+    invariant is_cast_so_far(company, cast_roles)
+    invariant every later in at..entries.size {
+      if entries[later].kind is :performer {
+        has_no_role_yet(company, cast_roles, entries[later].index)
+      }
+    }
+
+    match entry.kind {
+      :scene => {}
+      :role => read_appearances(edit company, entry)
+      :performer => read_learned_roles(edit company, edit cast_roles, entry)
+    }
+  }
+
+  cast_roles
 }
 
 fn read_appearances(edit company: Company, entry: Entry) {
@@ -228,16 +295,28 @@ fn read_learned_roles(edit company: Company, edit cast_roles: Roles, entry: Entr
   }
 }
 
+fn refuse_role_with_no_star(company: Company, entries: [Entry], cast_roles: Roles) {
+  claim if succeeds {
+    every entry in entries {
+      if entry.kind is :role { has(cast_roles, entry.index) }
+    }
+  }
+
+  for entry in entries {
+    if entry.kind is :role and not has(cast_roles, entry.index) {
+      name = company.roles.name(entry.index)
+      fail mistake(entry.line_number, "nobody usually plays {name}: mark someone with *{name}")
+    }
+  }
+}
+
+// Learner lines.
+
 // This can't change the company, so a learner line never counts as cover.
 fn read_learners(company: Company, lines: [LearnerLine]) -> Learners {
   var learners = Learners {}
   for line in lines {
-    (padded_name, after_colon) = line.rest.cut(':')
-    name = unicode.trim(padded_name)
-    check_has_no_note(name, line.line_number)
-    check_name(name, line.line_number)
-    list =
-      after_colon else fail mistake(line.line_number, "a learner's name needs a colon after it")
+    (name, list) = read_person(:learner, line.rest, line.line_number)
     if list.has('*') {
       fail mistake(line.line_number, "a learner line can't have a star")
     }
@@ -257,6 +336,8 @@ fn read_learners(company: Company, lines: [LearnerLine]) -> Learners {
   learners
 }
 
+// What the steps share.
+
 fn items_in(list: Str) -> List<Str> {
   list.split(',').map(item => unicode.trim(item)).into_filtered(item => not item.is_empty())
 }
@@ -266,6 +347,8 @@ fn look_up(names: Names, kind: Kind, name: Str, line_number: Int) -> Index {
 }
 
 fn mistake(line_number: Int, take message: Text) -> Mistake { Mistake { line_number, message } }
+
+// Words for the proofs.
 
 spec fn are_free_of_notes(names: Names) -> Bool {
   every index in 0..names.count() { is_free_of_notes(names.spelling(index)) }
@@ -282,7 +365,7 @@ spec fn has_its_colon(line: [u8]) -> Bool {
   if line.starts_with("performer") { line.has(':') }
 }
 
-spec fn is_numbered(line: [u8]) -> Bool {
+spec fn begins_with_hash_and_digit(line: [u8]) -> Bool {
   line.size >= 2 and line[0] == '#' and '0' <= line[1] <= '9'
 }
 
