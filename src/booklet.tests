@@ -1,5 +1,6 @@
 import random
 import ./company_file
+import ./helpers
 import ./model { Troupe, numbers_in }
 
 // Returns the pieces that were printed.
@@ -42,9 +43,7 @@ fn expect_true_sheet(troupe: Troupe, absent: [Int], sheet: Str) {
   lines = sheet.lines()
   expect lines[0] == "Absent: {model.named("p", absent)}"
   if lines[1].starts_with("The show can't go on") {
-    (roles, available) = (numbers_in(lines[2]), numbers_in(lines[3]))
-    expect available == troupe.available(roles, absent) and available.size < roles.size
-    return
+    return helpers.expect_true_shortage(troupe, absent, lines)
   }
 
   var cast = copy troupe.usual
@@ -113,8 +112,5 @@ test "the most phrases and the longest lists fit, and longer names are printed t
 }
 
 test "a sheet can change 63 roles" {
-  var text = "performer p0: *r0\n"
-  for n in 1..63 { text.add("performer p{n}: *r{n}, r{n - 1}\n") }
-  for n in 0..63 { text.add("role r{n}\n") }
-  _ = expect_plain_text(company_file.parse(text + "performer swing: r62"), 2, 4096)
+  _ = expect_plain_text(company_file.parse(helpers.longest_chain()), 2, 4096)
 }

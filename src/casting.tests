@@ -1,11 +1,8 @@
 import random
 import ./company_file
+import ./helpers { as_list, draw_absent }
 import ./model { Troupe, mask_of }
 import ./plain
-
-fn move_count(company: Company, cast: Cast) -> Int {
-  members(company.roles.all()).filter(role => cast[role] != company.usual_cast[role]).size
-}
 
 fn model_shortage(troupe: Troupe, absent: [Int]) -> Shortage {
   roles = troupe.short_roles(absent)
@@ -18,7 +15,8 @@ test "in a small company, any absence gets the model's fewest moves or its short
   for size in 0..=troupe.learned.size {
     for absent in troupe.absences(size) {
       match cover(company, mask_of(absent)) {
-        :goes_on(cast) => expect troupe.fewest_moves(absent) == move_count(company, cast)
+        :goes_on(cast) =>
+          expect troupe.fewest_moves(absent) == troupe.changed_roles(as_list(troupe, cast)).size
         :canceled(shortage) => {
           expect troupe.fewest_moves(absent) is none
           expect shortage == model_shortage(troupe, absent)
@@ -30,13 +28,12 @@ test "in a small company, any absence gets the model's fewest moves or its short
 
 test "in a full company, the verdict is the model's, and no cast moves fewer people" (seed: u64) {
   troupe = Troupe.random(seed, 64, 64)
-  var rng = random.new(seed), order = model.numbers(64)
-  rng.shuffle(edit order)
-  absent = order[..1 + rng.below(4)]
+  var rng = random.new(seed)
+  absent = draw_absent(troupe, 4, edit rng)
   match cover(company_file.parse(troupe.file()), mask_of(absent)) {
     :goes_on(cast) => {
       expect troupe.goes_on(absent)
-      expect not troupe.has_better_cast(troupe.roles().map(role => Int(cast[role])), absent)
+      expect not troupe.has_better_cast(as_list(troupe, cast), absent)
     }
     :canceled(shortage) => expect shortage == model_shortage(troupe, absent)
   }
@@ -57,10 +54,9 @@ test "in a small company, ties go the way that they do in the plain search" (see
 test "so they do in a full company" (seed: u64, is_musical: Bool) {
   troupe = if is_musical { Troupe.musical(seed) } else { Troupe.random(seed, 64, 64) }
   company = company_file.parse(troupe.file())
-  var rng = random.new(seed), order = model.numbers(64)
+  var rng = random.new(seed)
   for _ in 0..50 {
-    rng.shuffle(edit order)
-    expect_plain_cast(company, mask_of(order[..1 + rng.below(12)]))
+    expect_plain_cast(company, mask_of(draw_absent(troupe, 12, edit rng)))
   }
 }
 
@@ -87,11 +83,9 @@ test "a later absence can undo an earlier move" {
 }
 
 test "a chain can run through all 64 performers" {
-  var text = "performer p0: *r0\n"
-  for n in 1..63 { text.add("performer p{n}: *r{n}, r{n - 1}\n") }
-  for n in 0..63 { text.add("role r{n}\n") }
-  company = company_file.parse(text + "performer swing: r62")
-  expect cover(company, only(0)) is :goes_on(cast) and move_count(company, cast) == 63
+  company = company_file.parse(helpers.longest_chain())
+  expect cover(company, only(0)) is :goes_on(cast)
+    and model.numbers(63).all(role => cast[role] == role + 1)
   expect cover(company, only(0) | only(63))
     == :canceled(Shortage { roles: masks.first(63), available: masks.first(63) - 1 })
   expect cover(company, masks.first(64))

@@ -120,6 +120,11 @@ pub fn Troupe.available(self, roles: [Int], absent: [Int]) -> List<Int> {
   })
 }
 
+// Returns the roles that the cast takes from their usual performers.
+pub fn Troupe.changed_roles(self, cast: [Int]) -> List<Int> {
+  @roles().filter(role => cast[role] != @usual[role])
+}
+
 // Tries every cast for the roles from `role` on. Returns none if there isn't one.
 pub fn Troupe.fewest_moves(self, taken: [Int], role: Int = 0) -> Int? {
   if role == @usual.size { return 0 }
@@ -134,7 +139,7 @@ pub fn Troupe.fewest_moves(self, taken: [Int], role: Int = 0) -> Int? {
 // Returns the role that a performer takes for their turn, given the cast without it. That's the
 // first that changes hands which they can play in a cast that moves no more people.
 pub fn Troupe.role_for_turn(self, cast: [Int], absent: [Int], performer: Int) -> Int? {
-  changed = @roles().filter(role => cast[role] != @usual[role])
+  changed = @changed_roles(cast)
   changed.first_where(role => {
     var pinned = self
     for other, edit roles in pinned.learned {

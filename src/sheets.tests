@@ -1,30 +1,19 @@
 import random
 import ./casting
 import ./company_file
+import ./helpers { draw_absent, expect_true_shortage, scenes_of }
 import ./model { Troupe, mask_of, named, numbers_in }
-
-fn scenes_of(troupe: Troupe, roles: [Int]) -> Text {
-  scenes = Set.of(roles.flat_map(role => troupe.appearances[role])).keys().sorted()
-  if scenes.is_empty() { "none" } else { named("s", scenes) }
-}
 
 // The proofs end at the verdict, so this reads the words as a stage manager would.
 test "a full sheet reads as a cover, or a true shortage" (seed: u64, is_full: Bool) {
   troupe = Troupe.random(seed, if is_full { 64 } else { 1 }, if is_full { 64 } else { 10 })
   company = company_file.parse(troupe.file())
-  var rng = random.new(seed), order = model.numbers(troupe.learned.size)
-  rng.shuffle(edit order)
-  absent = order.first_items(1 + rng.below(4)).sorted()
+  var rng = random.new(seed)
+  absent = draw_absent(troupe, 4, edit rng)
   sheet = full_sheet(company, mask_of(absent), casting.cover(company, mask_of(absent)))
   lines = sheet.lines()
   expect lines[0] == "Absent: {named("p", absent)}"
-  if not troupe.goes_on(absent) {
-    (roles, available) = (numbers_in(lines[2]), numbers_in(lines[3]))
-    expect lines[1].starts_with("The show can't go on")
-    expect available == troupe.available(roles, absent) and available.size < roles.size
-    expect lines[4] == "  Scenes at risk: {scenes_of(troupe, roles)}"
-    return
-  }
+  if not troupe.goes_on(absent) { return expect_true_shortage(troupe, absent, lines) }
 
   expect lines[1] == "The show goes on."
   rows = lines[3..][..troupe.usual.size].map(line => numbers_in(line))
@@ -35,7 +24,7 @@ test "a full sheet reads as a cover, or a true shortage" (seed: u64, is_full: Bo
     expect row[0] == role and row[2..] == [usual].filter(replaced => replaced != performer)
   }
 
-  changed = troupe.roles().filter(role => rows[role][1] != troupe.usual[role])
+  changed = troupe.changed_roles(rows.map(row => row[1]))
   ending = if changed.is_empty() {
     ""
   } else {

@@ -1,22 +1,17 @@
 import random
 import ./company_file
+import ./helpers { as_list, draw_absent }
 import ./model { Troupe, mask_of }
-
-fn as_list(troupe: Troupe, cast: Cast) -> List<Int> { troupe.roles().map(role => Int(cast[role])) }
-
-fn changes(troupe: Troupe, cast: [Int]) -> List<Int> {
-  troupe.roles().filter(role => cast[role] != troupe.usual[role])
-}
 
 fn expect_model_turn(troupe: Troupe, company: Company, absent: [Int], performer: Int) {
   ordinary = casting.cover(company, mask_of(absent))
   found = cover(company, mask_of(absent), Performer(performer))
   if ordinary is :goes_on(cast)
-      and not changes(troupe, as_list(troupe, cast)).any(role => cast[role] == performer)
+      and not troupe.changed_roles(as_list(troupe, cast)).any(role => cast[role] == performer)
       and troupe.role_for_turn(as_list(troupe, cast), absent, performer) is some(role) {
     :goes_on(turned) = found else panic("the turn canceled the show")
     expect turned[role] == performer
-    expect troupe.fewest_moves(absent) == changes(troupe, as_list(troupe, turned)).size
+    expect troupe.fewest_moves(absent) == troupe.changed_roles(as_list(troupe, turned)).size
   } else {
     expect found == ordinary
   }
@@ -37,18 +32,15 @@ test "in a small company, anyone's turn is the model's, whoever is absent" (seed
 test "in a full company, a turn moves no more people, and a swing always gets one" (seed: u64) {
   troupe = if seed % 2 == 0 { Troupe.musical(seed) } else { Troupe.sparse(seed) }
   company = company_file.parse(troupe.file())
-  var rng = random.new(seed), order = model.numbers(64)
-  rng.shuffle(edit order)
-  size = 1 + rng.below(4)
-  absent = mask_of(order[..size])
+  var rng = random.new(seed)
+  absent = mask_of(draw_absent(troupe, 4, edit rng))
   :goes_on(cast) = casting.cover(company, absent) else return
-  changed = changes(troupe, as_list(troupe, cast))
-  for performer in order[size..] {
-    :goes_on(turned) =
-      cover(company, absent, Performer(performer)) else panic("the turn canceled the show")
-    expect changes(troupe, as_list(troupe, turned)).size == changed.size
+  changed = troupe.changed_roles(as_list(troupe, cast))
+  for performer in members(company.performers.all() & ~absent) {
+    :goes_on(turned) = cover(company, absent, performer) else panic("the turn canceled the show")
+    expect troupe.changed_roles(as_list(troupe, turned)).size == changed.size
     known = changed.filter(role => troupe.learned[performer].has(role))
-    if not as_list(troupe, cast).has(performer) and known.first() is some(role) {
+    if not as_list(troupe, cast).has(Int(performer)) and known.first() is some(role) {
       expect turned[role] == performer
     } else {
       expect turned == cast or known.any(role => turned[role] == performer)
