@@ -50,7 +50,7 @@ test "the canceling sets are those that repairing every set finds" (seed: u64, s
   expect_plain_canceling(company_file.parse(Troupe.random(seed, 1, 16).file()), size)
 }
 
-test "so they are in a full company" {
+test "in a full company, the canceling sets are those that repairing every set finds" {
   set_time_limit(120s)
   troupe = each(Troupe.musical(1), Troupe.musical(2), Troupe.random(3, 64, 64))
   expect_plain_canceling(company_file.parse(troupe.file()), 4)

@@ -31,7 +31,7 @@ test "a small company gets the plain sheets, whatever the size of its names and 
   _ = expect_plain_text(company, up_to, 1 << (block_bits % 16))
 }
 
-test "so does a full company, in whole blocks" {
+test "a full company gets the plain sheets, in whole blocks" {
   set_time_limit(120s)
   troupe = each(Troupe.musical(1), Troupe.musical(2), Troupe.random(3, 64, 64))
   pieces = expect_plain_text(with_padded_names(troupe.file(), 4, 12), 2, 4096)
@@ -77,7 +77,7 @@ test "each set has a sheet that reads as a cover, or a true shortage" (
   expect_true_sheets(Troupe.random(seed, 1, 10), up_to)
 }
 
-test "so it does in a full company" {
+test "in a full company, each set has a sheet that reads as a cover, or a true shortage" {
   expect_true_sheets(each(Troupe.musical(1), Troupe.sparse(2), Troupe.random(3, 64, 64)), 2)
 }
 

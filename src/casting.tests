@@ -51,7 +51,10 @@ test "in a small company, ties go the way that they do in the plain search" (see
   for absent in 0..=company.performers.all() { expect_plain_cast(company, absent) }
 }
 
-test "so they do in a full company" (seed: u64, is_musical: Bool) {
+test "in a full company, ties go the way that they do in the plain search" (
+  seed: u64,
+  is_musical: Bool,
+) {
   troupe = if is_musical { Troupe.musical(seed) } else { Troupe.random(seed, 64, 64) }
   company = company_file.parse(troupe.file())
   var rng = random.new(seed)

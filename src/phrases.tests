@@ -9,7 +9,7 @@ test "a phrase is written whole, at any size up to a slot" {
   expect page[..at] == text.repeat(2).bytes
 }
 
-test "a longer one is refused" {
+test "a phrase that's longer than a slot is refused" {
   var phrases = Phrases.new()
   expect phrases.add("x".repeat(slot_size + 1)) fails TooLong {}
 }

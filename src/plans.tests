@@ -2,7 +2,7 @@ import ./company_file
 import ./model { Troupe }
 import ./risks
 
-// Follows the ticket's words, and tries every lesson on every set at each step.
+// Follows "Planning lessons" in README.md, and tries every lesson on every set at each step.
 fn model_plan(today: Troupe, up_to: Int, limits: Limits) -> Plan {
   everyone = model.numbers(today.learned.size)
   var troupe = today, chosen = List<Lesson>()

@@ -29,7 +29,7 @@ test "the counts and the dangerous combinations are the model's" (seed: u64, up_
   expect survey(company_file.parse(troupe.file()), up_to) == model_survey(troupe, up_to)
 }
 
-test "so are the single absences of a full company" {
+test "in a full company, the counts and the dangers of one absence are the model's" {
   troupe = Troupe.random(each(1, 2, 3), 64, 64)
   expect survey(company_file.parse(troupe.file()), 1) == model_survey(troupe, 1)
 }
