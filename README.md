@@ -152,7 +152,7 @@ A lesson is *allowed* if a learner line lists it, or the file has no such lines.
 - The exit codes, including that of an answer or help that can't be written, and the words and tables of the answers above. The sheet that `cover` prints is read back and checked against the model.
 - `sheets` has one sheet for each set of absences, in order, with the same cast as `cover` gives. Its printed sheets are also read back and checked against the model.
 - The number of sets of each size in the table of `risks`, and the order of its list.
-- How ties go: between lessons, and between equally good casts, where the search without `--turn` picks the same one as src/plain.tests.
+- How ties go: between lessons, and between equally good casts, where the search without `--turn` picks the same one as src/reference_search.tests.
 - The reason that `teach` gives when it names no lesson.
 - That every command finishes within seconds on 64 performers, in test/largest.sh.
 

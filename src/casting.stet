@@ -200,7 +200,9 @@ pub type Chains {
   refillable: Roles = 0,            // the roles that a chain leads to
   successor: Cast = [0; capacity],  // who steps into each of those
   costs: ProofOnly<Costs> = proof_only([0; capacity]),
-  turns: ProofOnly<List<Role>> = proof_only([]),  // each role, whenever it got a cheaper chain
+
+  // Each role, whenever it got a cheaper chain.
+  improvements: ProofOnly<List<Role>> = proof_only([]),
 }
 
 type Costs = [u8; capacity]  // by role
@@ -347,7 +349,7 @@ inline fn Casting.drop_out(edit self, performer: Performer, edit chains: Chains)
       the_choice_is_a_successor(before, chains, role)
     }
 
-    proof a_chain_never_turns_back(before, chains, role, performer, @role_of, successor)
+    proof a_chain_never_doubles_back(before, chains, role, performer, @role_of, successor)
     prove can_play(@company, @absent, successor, role)
     prove has(@company.performers.all() & ~@absent, successor)
 
@@ -502,7 +504,7 @@ inline fn Casting.offer(
     cost_to_refill[role] = cost
     chains.successor[role] = performer
     chains.refillable |= only(role)
-    chains.turns = proof_only(chains.turns + [role])
+    chains.improvements = proof_only(chains.improvements + [role])
     cheaper |= only(@cast[role])
   }
 

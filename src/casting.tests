@@ -2,7 +2,7 @@ import random
 import ./company_file
 import ./helpers { as_list, draw_absent }
 import ./model { Troupe, mask_of }
-import ./plain
+import ./reference_search
 
 fn model_shortage(troupe: Troupe, absent: [Int]) -> Shortage {
   roles = troupe.short_roles(absent)
@@ -39,19 +39,19 @@ test "in a full company, the verdict is the model's, and no cast moves fewer peo
   }
 }
 
-fn expect_plain_cast(company: Company, absent: Performers) {
+fn expect_reference_cast(company: Company, absent: Performers) {
   match cover(company, absent) {
-    :goes_on(cast) => expect plain.cast(company, absent) == cast
-    :canceled(_) => expect plain.cast(company, absent) is none
+    :goes_on(cast) => expect reference_search.cast(company, absent) == cast
+    :canceled(_) => expect reference_search.cast(company, absent) is none
   }
 }
 
-test "in a small company, ties go the way that they do in the plain search" (seed: u64) {
+test "in a small company, ties go the way that they do in the reference search" (seed: u64) {
   company = company_file.parse(Troupe.random(seed, 1, 10).file())
-  for absent in 0..=company.performers.all() { expect_plain_cast(company, absent) }
+  for absent in 0..=company.performers.all() { expect_reference_cast(company, absent) }
 }
 
-test "in a full company, ties go the way that they do in the plain search" (
+test "in a full company, ties go the way that they do in the reference search" (
   seed: u64,
   is_musical: Bool,
 ) {
@@ -59,7 +59,7 @@ test "in a full company, ties go the way that they do in the plain search" (
   company = company_file.parse(troupe.file())
   var rng = random.new(seed)
   for _ in 0..50 {
-    expect_plain_cast(company, mask_of(draw_absent(troupe, 12, edit rng)))
+    expect_reference_cast(company, mask_of(draw_absent(troupe, 12, edit rng)))
   }
 }
 

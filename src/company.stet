@@ -37,7 +37,8 @@ pub type Company {
 
 pub fn Company.new() -> Company { Company {} }
 
-pub fn Company.teach(edit self, performer: Performer, role: Role) {
+// Records that the performer knows the role, whether from the file or from a lesson.
+pub fn Company.add_learned_role(edit self, performer: Performer, role: Role) {
   claim every person in 0..64 {
     every part in 0..64 {
       has(@learned[person], part)
@@ -62,7 +63,7 @@ pub spec fn Company.taught(self, pupil: Performer, role: Role) -> Company {
   }
 
   var next = self
-  next.teach(pupil, role)
+  next.add_learned_role(pupil, role)
   next
 }
 
@@ -95,7 +96,7 @@ pub fn Company.pinning(self, performer: Performer, role: Role) -> Company {
   knowers[role] = masks.only(performer)
   var next = Company { ..self, learned, knowers }
   if @usual_cast[..@roles.count()].find(performer) is some(left) {
-    next.teach(@usual_cast[role], Role(left))
+    next.add_learned_role(@usual_cast[role], Role(left))
     next.set_usual_role(@usual_cast[role], Role(left))
   }
 

@@ -281,7 +281,7 @@ fn read_learned_roles(edit company: Company, edit cast_roles: Roles, entry: Entr
       or items[..at].count(each => each.starts_with("*")) > 0
 
     role = look_up(company.roles, :role, unicode.trim(item.trim_prefix("*")), entry.line_number)
-    company.teach(entry.index, role)
+    company.add_learned_role(entry.index, role)
     if not item.starts_with("*") { continue }
 
     if has(cast_roles, role) {

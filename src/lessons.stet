@@ -33,7 +33,7 @@ pub spec fn are_canceling_counts(company: Company, up_to: Int, counts: [Int]) ->
 }
 
 // The file allows the lesson, and its pupil is among those who are being considered.
-spec fn is_open(company: Company, among: Performers, role: Role, pupil: Performer) -> Bool {
+spec fn is_eligible(company: Company, among: Performers, role: Role, pupil: Performer) -> Bool {
   company.allows(pupil, role) and has(among, pupil)
 }
 
@@ -50,10 +50,10 @@ spec fn saved_of(company: Company, sets: [Performers], role: Role, pupil: Perfor
   sets.count(set => can_go_on(company.taught(pupil, role), set))
 }
 
-// The lesson is open, and it saves what it says.
+// The lesson is eligible, and it saves what it says.
 spec fn Lesson.is_true(self, company: Company, among: Performers, up_to: Int) -> Bool {
   @role < company.roles.count()
-    and is_open(company, among, @role, @pupil)
+    and is_eligible(company, among, @role, @pupil)
     and @saves.size == up_to
     and ties(company, @role, @pupil, @saves, up_to)
 }
@@ -74,7 +74,7 @@ spec fn beats(company: Company, role: Role, pupil: Performer, saves: [Int]) -> B
 
 spec fn no_pupil_beats(company: Company, among: Performers, role: Role, saves: [Int]) -> Bool {
   every pupil: Performer {
-    if is_open(company, among, role, pupil) { not beats(company, role, pupil, saves) }
+    if is_eligible(company, among, role, pupil) { not beats(company, role, pupil, saves) }
   }
 }
 
@@ -82,12 +82,12 @@ spec fn is_worth_teaching(company: Company, among: Performers, up_to: Int, role:
   opaque
 
   any pupil: Performer {
-    is_open(company, among, role, pupil)
+    is_eligible(company, among, role, pupil)
       and any at in 0..up_to { saved(company, at + 1, role, pupil) > 0 }
   }
 }
 
-// The lesson is open and saves something, and no open lesson does better.
+// The lesson is eligible and saves something, and no eligible lesson does better.
 pub spec fn Lesson.is_best(self, company: Company, among: Performers, up_to: Int) -> Bool {
   @is_true(company, among, up_to)
     and (any count in @saves { count > 0 })
@@ -96,7 +96,7 @@ pub spec fn Lesson.is_best(self, company: Company, among: Performers, up_to: Int
     }
 }
 
-// Some open lesson would save a set.
+// Some eligible lesson would save a set.
 pub spec fn can_be_helped(company: Company, among: Performers, up_to: Int) -> Bool {
   any role in 0..company.roles.count() { is_worth_teaching(company, among, up_to, Role(role)) }
 }
@@ -118,7 +118,7 @@ pub fn advise(company: Company, among: Performers, up_to: AbsenceSize) -> Advice
       == any lesson in result.lessons { lesson.role == role }
   }
 
-  // No open lesson, listed or not, does better than the first.
+  // No eligible lesson, listed or not, does better than the first.
   claim if result.lessons.first() is some(best) { best.is_best(company, among, up_to) }
   claim can_be_helped(company, among, up_to) == (result.lessons.size > 0)
 

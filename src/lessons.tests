@@ -86,7 +86,7 @@ fn every_lesson(company: Company, up_to: AbsenceSize) -> List<Lesson> {
   for role in members(company.roles.all()) {
     for pupil in members(company.performers.all()) {
       var taught = company, saves = List.filled(up_to, 0)
-      taught.teach(pupil, role)
+      taught.add_learned_role(pupil, role)
       for absent in sets_by_role[role] {
         if casting.cover(taught, absent) is :goes_on(_) { saves[absent.count_ones() - 1] += 1 }
       }

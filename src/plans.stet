@@ -91,7 +91,7 @@ pub fn plan(company: Company, up_to: AbsenceSize, limits: Limits) -> Plan {
     advice = advise(taught, pupils_with_room(chosen, limits), up_to)
     best = advice.lessons.first() else break
     canceling.push(advice.canceling)
-    taught.teach(best.pupil, best.role)
+    taught.add_learned_role(best.pupil, best.role)
     chosen.push(best)
   }
 

@@ -1,7 +1,7 @@
 // Finds the dangerous combinations: sets of absences that cancel the show, and that wouldn't if any
 // one of those people came in. Every other set that cancels the show contains one of them.
 import unicode
-import ./absences { AbsenceSize, Tracker, canceling, canceling_sets, is_set_of }
+import ./absences { AbsenceSize, Tracker, canceling, canceling_sets }
 import ./casting { Casting }
 import ./company { Company, Performer, Performers, Roles }
 import ./hall { are_roles, deficit }
@@ -210,7 +210,7 @@ pub fn Risks.write<E>(self, company: Company, add: fn([u8]) fails E) {
 
       Roles: {company.roles.list(roles)}
       Known by: {company.performers.list(company.knowers_of(roles))}
-      Scenes at risk: {sheets.scenes_with(company, roles)}
+      Scenes at risk: {sheets.scene_list(company, roles)}
       Absences that leave {sheets.headcount(count - 1, count)}:
 
       """)

@@ -18,7 +18,7 @@ pub fn full_sheet(company: Company, absent: Performers, verdict: Verdict) -> Tex
       text.add("The show goes on.\n\n{unicode.format_table(rows, [])}")
       changed = company.changed_roles(cast)
       if changed != 0 {
-        text.add("\nScenes to rehearse: {scenes_with(company, changed)}\n")
+        text.add("\nScenes to rehearse: {scene_list(company, changed)}\n")
       }
     }
     :canceled(shortage) => text.add(shortage_lines(company, shortage))
@@ -65,7 +65,7 @@ fn add_changes(edit text: Text, company: Company, cast: Cast) {
   }
 
   proof masks.same_members(done, changed)
-  text.add("  Scenes to rehearse: {scenes_with(company, changed)}\n")
+  text.add("  Scenes to rehearse: {scene_list(company, changed)}\n")
 }
 
 fn role_row(company: Company, cast: Cast, role: Role) -> List<Text> {
@@ -82,7 +82,7 @@ fn shortage_lines(company: Company, shortage: Shortage) -> Text {
     The show can't go on: {headcount(shortage.available.count_ones(), shortage.roles.count_ones())}.
       Roles: {company.roles.list(shortage.roles)}
       Available: {listed(company.performers, shortage.available, "nobody")}
-      Scenes at risk: {scenes_with(company, shortage.roles)}
+      Scenes at risk: {scene_list(company, shortage.roles)}
 
     """
 }
@@ -91,7 +91,8 @@ pub fn headcount(performers: Int, roles: Int) -> Text {
   "{performers.with_noun("performer", "performers")} for {roles.with_noun("role", "roles")}"
 }
 
-pub fn scenes_with(company: Company, roles: Roles) -> Text {
+// Returns the names of the roles' scenes, as a sheet lists them.
+pub fn scene_list(company: Company, roles: Roles) -> Text {
   claim result.bytes + "\n" == wording.scenes_line(company, roles)
 
   scenes = company.scenes_with(roles)

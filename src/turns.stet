@@ -18,7 +18,7 @@ spec fn stands_in(company: Company, cast: Cast, performer: Performer) -> Bool {
 
 // The role changes hands in this cast, and the performer plays it in some cover that moves no more
 // people.
-spec fn is_open(
+spec fn will_do(
   company: Company,
   absent: Performers,
   cast: Cast,
@@ -42,13 +42,13 @@ pub fn cover(company: Company, absent: Performers, performer: Performer) -> Verd
   claim is_right(company, absent, result)
   claim if result is :goes_on(cast) { has_fewest_moves(company, absent, cast) }
 
-  // They take the first role that's open to them. If there's none, or no need, nothing changes.
+  // They take the first role that will do. If there's none, or no need, nothing changes.
   claim if casting.cover(company, absent) is :goes_on(cast)
       and not stands_in(company, cast, performer)
-      and any role in 0..64 { is_open(company, absent, cast, performer, role) } {
+      and any role in 0..64 { will_do(company, absent, cast, performer, role) } {
     result is :goes_on(turned) and any role in 0..64 {
-      is_open(company, absent, cast, performer, role)
-        and (every earlier in 0..role { not is_open(company, absent, cast, performer, earlier) })
+      will_do(company, absent, cast, performer, role)
+        and (every earlier in 0..role { not will_do(company, absent, cast, performer, earlier) })
         and turned[role] == performer
         and company.usual_cast[role] != performer
     }
@@ -64,7 +64,7 @@ pub fn cover(company: Company, absent: Performers, performer: Performer) -> Verd
   for role in members(wanted) {
     invariant masks.is_tail(_rest.remaining, wanted)
     invariant every done in 0..64 {
-      if is_open(company, absent, cast, performer, done) { has(_rest.remaining, done) }
+      if will_do(company, absent, cast, performer, done) { has(_rest.remaining, done) }
     }
 
     proof nobody_sits_out_their_own_role(company, absent, cast, performer, role)

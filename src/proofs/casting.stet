@@ -130,7 +130,7 @@ spec fn Casting.has_chains(self, chains: Chains) -> Bool {
   @has_links(chains)
     and @seals(@unreached(chains))
     and @has_costs(chains, chains.costs)
-    and @has_no_ring(chains.refillable, chains.successor, chains.costs, chains.turns)
+    and @has_no_ring(chains.refillable, chains.successor, chains.costs, chains.improvements)
     and @is_settled(chains, chains.costs, 0)
 }
 
@@ -158,7 +158,7 @@ spec fn Casting.is_searching(self, remote: Roles, chains: Chains, costs: Costs) 
   chains.is_searched
     and @has_links(chains)
     and @has_costs(chains, costs)
-    and @has_no_ring(chains.refillable, chains.successor, costs, chains.turns)
+    and @has_no_ring(chains.refillable, chains.successor, costs, chains.improvements)
     and every role in 0..64 { has(remote, role) == @is_remote(role) }
 }
 
@@ -247,7 +247,7 @@ spec fn Casting.is_nearer(
   self,
   refillable: Roles,
   costs: Costs,
-  turns: [Role],
+  improvements: [Role],
   near: Role,
   far: Role,
 ) -> Bool {
@@ -255,14 +255,18 @@ spec fn Casting.is_nearer(
     and (not has(refillable, near)
       or @slack(costs, near) < @slack(costs, far)
       or (@slack(costs, near) == @slack(costs, far)
-        and last_turn(turns, near) < last_turn(turns, far)))
+        and last_improvement(improvements, near) < last_improvement(improvements, far)))
 }
 
-spec fn last_turn(turns: [Role], role: Role) -> Int {
-  claim 0 <= result <= turns.size
+spec fn last_improvement(improvements: [Role], role: Role) -> Int {
+  claim 0 <= result <= improvements.size
 
-  last = turns.last() else return 0
-  if last == role { turns.size } else { last_turn(turns[..turns.size - 1], role) }
+  last = improvements.last() else return 0
+  if last == role {
+    improvements.size
+  } else {
+    last_improvement(improvements[..improvements.size - 1], role)
+  }
 }
 
 spec fn Casting.has_no_ring(
@@ -270,20 +274,20 @@ spec fn Casting.has_no_ring(
   refillable: Roles,
   successor: Cast,
   costs: Costs,
-  turns: [Role],
+  improvements: [Role],
 ) -> Bool {
   opaque
 
   every role: Role {
     if has(refillable, role) {
-      @is_nearer(refillable, costs, turns, @role_of[successor[role]], role)
+      @is_nearer(refillable, costs, improvements, @role_of[successor[role]], role)
     }
   }
 }
 
 proof fn no_links_make_no_ring(casting: Casting, chains: Chains, costs: Costs) {
   require chains.refillable == 0
-  claim casting.has_no_ring(0, chains.successor, costs, chains.turns)
+  claim casting.has_no_ring(0, chains.successor, costs, chains.improvements)
 }
 
 spec fn with_cost(costs: Costs, role: Role, cost: u8) -> Costs {
@@ -303,14 +307,14 @@ proof fn a_cheaper_link_makes_no_ring(
   spec refillable = chains.refillable | only(role)
   spec successor = recast(chains.successor, role, performer)
   spec new_costs = with_cost(costs, role, cost)
-  spec turns = chains.turns + [role]
+  spec improvements = chains.improvements + [role]
 
-  require casting.has_no_ring(chains.refillable, chains.successor, costs, chains.turns)
+  require casting.has_no_ring(chains.refillable, chains.successor, costs, chains.improvements)
   require casting.is_remote(role), casting.is_busy(performer), casting.has_able(performer, role)
   require casting.has_links(chains)
   require cost == casting.offered_cost(costs, performer, role), cost < costs[role]
 
-  claim casting.has_no_ring(refillable, successor, new_costs, turns)
+  claim casting.has_no_ring(refillable, successor, new_costs, improvements)
 
   prove casting.prices.is_cheapest(casting.company, casting.absent, role, casting.cast[role])
 
@@ -329,7 +333,7 @@ spec fn Casting.has_left_alone(
   opaque
 
   every other: Performer {
-    if @is_nearer(chains.refillable, chains.costs, chains.turns, @role_of[other], role) {
+    if @is_nearer(chains.refillable, chains.costs, chains.improvements, @role_of[other], role) {
       other != leaver and role_of[other] == @role_of[other]
     }
   }
@@ -351,7 +355,7 @@ proof fn the_choice_is_a_successor(casting: Casting, chains: Chains, role: Role)
   }
 }
 
-proof fn a_chain_never_turns_back(
+proof fn a_chain_never_doubles_back(
   casting: Casting,
   chains: Chains,
   role: Role,
@@ -372,7 +376,7 @@ proof fn a_chain_never_turns_back(
   }
 
   if casting.is_remote(role) {
-    prove casting.is_nearer(chains.refillable, chains.costs, chains.turns, next_role, role)
+    prove casting.is_nearer(chains.refillable, chains.costs, chains.improvements, next_role, role)
   }
 }
 

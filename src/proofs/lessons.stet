@@ -202,8 +202,8 @@ proof fn skipping_them_all(
 
 // Choosing.
 
-// The leaders save what the contest says, and no open lesson of the role does better. A role with
-// no open lesson has no leaders, and saves nothing.
+// The leaders save what the contest says, and no eligible lesson of the role does better. A role
+// with no eligible lesson has no leaders, and saves nothing.
 spec fn Contest.is_fair(self, company: Company, among: Performers, role: Role) -> Bool {
   opaque
 
@@ -211,13 +211,13 @@ spec fn Contest.is_fair(self, company: Company, among: Performers, role: Role) -
     and no_pupil_beats(company, among, role, @saves)
     and every pupil: Performer {
       has(@leaders, pupil)
-        == (is_open(company, among, role, pupil)
+        == (is_eligible(company, among, role, pupil)
           and ties(company, role, pupil, @saves, @saves.size))
     }
 }
 
 spec fn is_closed(company: Company, among: Performers, role: Role, saves: [Int]) -> Bool {
-  (every pupil: Performer { not is_open(company, among, role, pupil) })
+  (every pupil: Performer { not is_eligible(company, among, role, pupil) })
     and every count in saves { count == 0 }
 }
 
@@ -253,8 +253,10 @@ proof fn narrowing_is_fair(
 
   prove every pupil: Performer {
     has(after.leaders, pupil)
-        == (is_open(company, among, role, pupil) and ties(company, role, pupil, after.saves, size))
-      and (not is_open(company, among, role, pupil) or not beats(company, role, pupil, after.saves))
+        == (is_eligible(company, among, role, pupil)
+          and ties(company, role, pupil, after.saves, size))
+      and (not is_eligible(company, among, role, pupil)
+        or not beats(company, role, pupil, after.saves))
   }
 }
 
@@ -271,14 +273,14 @@ proof fn a_contest_shows_the_worth(
   claim no_pupil_beats(company, among, role, contest.saves)
   claim every pupil: Performer {
     if has(contest.leaders, pupil) {
-      is_open(company, among, role, pupil)
+      is_eligible(company, among, role, pupil)
         and ties(company, role, pupil, contest.saves, contest.saves.size)
     }
   }
 
   if every count in contest.saves { count <= 0 } {
     prove every pupil: Performer {
-      if is_open(company, among, role, pupil) {
+      if is_eligible(company, among, role, pupil) {
         ties(company, role, pupil, contest.saves, contest.saves.size)
       }
     }
@@ -313,7 +315,7 @@ proof fn the_first_is_unbeaten(company: Company, among: Performers, up_to: Int, 
   require every lesson in lessons { not lessons[0].saves < lesson.saves }
   claim every role in 0..company.roles.count() {
     every pupil: Performer {
-      if lessons.size > 0 and is_open(company, among, Role(role), pupil) {
+      if lessons.size > 0 and is_eligible(company, among, Role(role), pupil) {
         not beats(company, Role(role), pupil, lessons[0].saves)
       }
     }
