@@ -6,7 +6,7 @@ import ./verdict { can_go_on, is_complete }
 
 part proofs/absences
 
-pub const max_size = 4
+const max_size = 4
 
 pub type AbsenceSize = Int where 1 <= it <= max_size
 

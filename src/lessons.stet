@@ -351,23 +351,36 @@ pub fn Advice.describe(self, company: Company) -> Text {
     return "No lesson would help: {reason}.\n"
   }
 
-  var heading: List<Text> = ["Role", "Pupil", "Scenes"]
-  for size in 1..=best.saves.size { heading.push("{size} out") }
-  var rows: List<List<Text>> = [heading]
-  for lesson in @lessons {
-    rows.push(lesson.cells(company) + lesson.saves.map(count => count.with_commas()))
-  }
-
+  rows = @lessons.map(lesson => Row { lesson, counts: lesson.saves })
   """
     Teach {company.roles.name(best.role)} to {company.performers.name(best.pupil)}.
 
     The sets of absences that each lesson would save, if it were the only one:
-    {unicode.format_table(rows, [:left, :left, :right, :right, :right, :right, :right])}
+    {format_table(company, [], rows)}
     """
 }
 
+// A row in the table of `teach` or of `plan`, with a count for each size of absence.
+pub data Row { labels: List<Text> = [], lesson: Lesson?, counts: List<Int> }
+
+// Lays out the rows' labels under `label_headings`, and then their lessons and counts.
+pub fn format_table(company: Company, label_headings: [Text], rows: [Row]) -> Text {
+  var columns = List<(Text, unicode.Align)>()
+  for heading in label_headings { columns.push((heading, :left)) }
+  columns.append([("Role", :left), ("Pupil", :left), ("Scenes", :right)])
+  for size in 1..=rows[0].counts.size { columns.push(("{size} out", :right)) }
+
+  var cells: List<List<Text>> = [columns.map(((heading, _)) => copy heading)]
+  for row in rows {
+    lesson: List<Text> = if row.lesson is some(given) { given.cells(company) } else { ["", "", ""] }
+    cells.push(row.labels + lesson + row.counts.map(count => count.with_commas()))
+  }
+
+  unicode.format_table(cells, columns.map(((_, alignment)) => alignment))
+}
+
 // Returns what a table shows under Role, Pupil and Scenes.
-pub fn Lesson.cells(self, company: Company) -> List<Text> {
+fn Lesson.cells(self, company: Company) -> List<Text> {
   [
     company.roles.name(@role),
     company.performers.name(@pupil),

@@ -1,8 +1,7 @@
 // Plans a schedule of lessons, by taking the best one at each step.
-import unicode
 import ./absences { AbsenceSize }
 import ./company { Company, Performers }
-import ./lessons { Lesson, advise, are_canceling_counts, can_be_helped }
+import ./lessons { Lesson, Row, advise, are_canceling_counts, can_be_helped }
 import ./masks { has }
 import ./verdict { is_complete }
 
@@ -128,22 +127,14 @@ fn pupils_with_room(chosen: [Lesson], limits: Limits) -> Performers {
 }
 
 pub fn Plan.describe(self, company: Company) -> Text {
-  var heading: List<Text> = ["Lesson", "Role", "Pupil", "Scenes"]
-  for size in 1..=@canceling[0].size { heading.push("{size} out") }
-  var rows: List<List<Text>> = [heading]
-  for number, counts in @canceling {
-    label: List<Text> = if number == 0 {
-      ["Today", "", "", ""]
-    } else {
-      ["{number}"] + @lessons[number - 1].cells(company)
-    }
-
-    rows.push(label + counts.map(count => count.with_commas()))
+  var rows: List<Row> = [Row { labels: ["Today"], lesson: none, counts: @canceling[0] }]
+  for at, lesson in @lessons {
+    rows.push(Row { labels: ["{at + 1}"], lesson, counts: @canceling[at + 1] })
   }
 
   """
     The sets of absences that would still cancel the show:
-    {unicode.format_table(rows, [:left, :left, :left, :right, :right, :right, :right, :right])}
+    {lessons.format_table(company, ["Lesson"], rows)}
     {@outlook.message}
 
     """
