@@ -32,40 +32,31 @@ type Command =
   // print the cover sheet for when these people are out (--turn NAME says whose turn it is)
   | cover(file: cli.File, absent: List<Text>, CoverOptions)
   // print the usual cast, and the changes to it for every set of absences
-  | sheets(file: cli.File, SheetOptions)
+  | sheets(file: cli.File, UpTo<1>)
   // list the combinations of absences that would cancel the show
-  | risks(file: cli.File, SurveyOptions)
+  | risks(file: cli.File, UpTo<4>)
   // find the most useful role to teach next
-  | teach(file: cli.File, SurveyOptions)
+  | teach(file: cli.File, UpTo<4>)
   // plan a schedule of lessons, picking the most useful one at each step
-  | plan(file: cli.File, PlanOptions)
+  | plan(file: cli.File, UpTo<4>, PlanOptions)
 
 data CoverOptions {
   turn: Text?,  // the performer whose turn it is to go on, if that moves no more people
 }
 
-data SheetOptions {
-  up_to: AbsenceSize = 1,  // the most people who are out at once
-}
-
-data SurveyOptions {
-  up_to: AbsenceSize = 4,  // the most people who are out at once
+data UpTo<by_default> {
+  size: AbsenceSize = by_default,  // the most people who are out at once
 }
 
 data PlanOptions {
-  up_to: AbsenceSize = 4,   // the most people who are out at once
   in_all: LessonCount = 5,  // the most lessons in all
   per_pupil: LessonCount?,  // the most lessons for one pupil, with no limit by default
 }
 
 Command is cli.Cli
 CoverOptions is cli.Cli { turn as "--turn NAME" }
-SheetOptions is cli.Cli { up_to as "-n --up-to N" }
-SurveyOptions is cli.Cli { up_to as "-n --up-to N" }
-
-PlanOptions is cli.Cli {
-  up_to as "-n --up-to N", in_all as "--lessons N", per_pupil as "--each N"
-}
+UpTo<by_default> is cli.Cli { size as "-n --up-to N" }
+PlanOptions is cli.Cli { in_all as "--lessons N", per_pupil as "--each N" }
 
 table Outcome | exit_code: u8 {
   fine        | 0
@@ -101,10 +92,10 @@ fn run() -> Outcome {
 
   match command {
     :cover(file, names, options) => print_cover(load(file), names, options.turn)
-    :sheets(file, options) => print_sheets(load(file), options.up_to)
-    :risks(file, options) => print_risks(load(file), options.up_to)
-    :teach(file, options) => print_advice(load(file), options.up_to)
-    :plan(file, options) => print_plan(load(file), options)
+    :sheets(file, up_to) => print_sheets(load(file), up_to.size)
+    :risks(file, up_to) => print_risks(load(file), up_to.size)
+    :teach(file, up_to) => print_advice(load(file), up_to.size)
+    :plan(file, up_to, options) => print_plan(load(file), up_to.size, options)
   }
 }
 
@@ -171,11 +162,11 @@ fn print_advice(company: Company, up_to: AbsenceSize) -> Outcome {
   :fine
 }
 
-fn print_plan(company: Company, options: PlanOptions) -> Outcome {
+fn print_plan(company: Company, up_to: AbsenceSize, options: PlanOptions) -> Outcome {
   proved require is_complete(company)
 
   limits = plans.Limits { in_all: options.in_all, per_pupil: options.per_pupil }
-  plan = plans.plan(company, options.up_to, limits)
+  plan = plans.plan(company, up_to, limits)
   print(plan.describe(company))
   if plan.outlook is :all_saved { :fine } else { :canceled }
 }
