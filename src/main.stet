@@ -15,7 +15,7 @@ import ./plans { LessonCount }
 import ./risks
 import ./sheets
 import ./turns
-import ./verdict { Verdict, is_complete, is_right }
+import ./verdict { is_complete, is_present }
 
 // Checks a musical's understudy cover. FILE has lines like these:
 //
@@ -40,8 +40,15 @@ type Command =
   // plan a schedule of lessons, picking the most useful one at each step
   | plan(file: cli.File, UpTo<4>, PlanOptions)
 
+// If an option is repeated, cli keeps just its last value. So --turn is a list, which lets a second
+// one be refused.
 data CoverOptions {
-  turn: Text?,  // the performer whose turn it is to go on, if that moves no more people
+  turns: List<Text>,  // the performer whose turn it is to go on, if that moves no more people
+}
+
+fn CoverOptions.turn(self) -> Text? {
+  if @turns.size > 1 { fail cli.invalid("showgo", "--turn was given twice") }
+  @turns.first()
 }
 
 data UpTo<by_default> {
@@ -54,7 +61,7 @@ data PlanOptions {
 }
 
 Command is cli.Cli
-CoverOptions is cli.Cli { turn as "--turn NAME" }
+CoverOptions is cli.Cli { turns as "--turn NAME" }
 UpTo<by_default> is cli.Cli { size as "-n --up-to N" }
 PlanOptions is cli.Cli { in_all as "--lessons N", per_pupil as "--each N" }
 
@@ -83,20 +90,26 @@ fn run() -> Outcome {
   // If cli printed the help itself, a failure to write it would exit with 101.
   command = cli.read<Command>("showgo", prints_help: false) catch error {
     if error.reason is not :help { fail error }
-    print(error.help.map(line => "{line}\n").join(""))
+    print(error.help.map(line => help_line("{line}")).join(""))
     return :fine
   }
 
-  // The last use of an option counts, except for --turn, which is the only one that cover has.
-  if command is :cover(_, _, _) { _ = cli.read<Command>("showgo", reject_repeats: true) }
-
   match command {
-    :cover(file, names, options) => print_cover(load(file), names, options.turn)
+    :cover(file, names, options) => {
+      turn = options.turn()  // A second turn is reported before any mistake in the file.
+      print_cover(load(file), names, turn)
+    }
     :sheets(file, up_to) => print_sheets(load(file), up_to.size)
     :risks(file, up_to) => print_risks(load(file), up_to.size)
     :teach(file, up_to) => print_advice(load(file), up_to.size)
     :plan(file, up_to, options) => print_plan(load(file), up_to.size, options)
   }
+}
+
+// The help from cli says that every list can be repeated, which isn't so for --turn.
+fn help_line(line: Str) -> Text {
+  shown = if line.starts_with("  --turn ") { line.trim_suffix(" (can be repeated)") } else { line }
+  "{shown}\n"
 }
 
 fn load(file: cli.File) -> Company {
@@ -113,23 +126,29 @@ fn print_cover(company: Company, absent_names: [Text], turn_name: Text?) -> Outc
 
   var absent: Performers = 0
   for name in absent_names { absent |= masks.only(performer_called(company, name)) }
-  turn = turn_name else return print_sheet(company, absent, casting.cover(company, absent), "")
+  turn: Performer? = if turn_name is some(name) { turn_taker(company, absent, name) } else { none }
 
-  performer = performer_called(company, turn)
-  if masks.has(absent, performer) {
-    spelling = company.performers.name(performer)
-    fail BadInput { message: "\"{turn}\" can't have a turn, since {spelling} is absent" }
+  verdict = match turn {
+    some(performer) => turns.cover(company, absent, performer)
+    none => casting.cover(company, absent)
   }
 
-  verdict = turns.cover(company, absent, performer)
-  print_sheet(company, absent, verdict, turns.footnote(company, verdict, performer))
+  var sheet = sheets.full_sheet(company, absent, verdict)
+  if turn is some(performer) { sheet.add(turns.footnote(company, verdict, performer)) }
+  print(sheet)
+  if verdict is :goes_on(_) { :fine } else { :canceled }
 }
 
-fn print_sheet(company: Company, absent: Performers, verdict: Verdict, footnote: Str) -> Outcome {
-  proved require is_right(company, absent, verdict)
+fn turn_taker(company: Company, absent: Performers, name: Str) -> Performer {
+  claim if succeeds { is_present(company, absent, result) }
 
-  print(sheets.full_sheet(company, absent, verdict) + footnote)
-  if verdict is :goes_on(_) { :fine } else { :canceled }
+  performer = performer_called(company, name)
+  if masks.has(absent, performer) {
+    spelling = company.performers.name(performer)
+    fail BadInput { message: "\"{name}\" can't have a turn, since {spelling} is absent" }
+  }
+
+  performer
 }
 
 fn performer_called(company: Company, name: Str) -> Performer {

@@ -312,6 +312,7 @@ test "several turns are refused, wherever they are and whoever they're for" (
       drawn[..],
       "show Dev Eve --turn Ivy --turn 'Hana Ito'",
       "show --turn Gus Eve Dev --turn Ivy",
+      "no_such_file --turn Gus --turn Ivy",
     ] {
       expect run_command("cover {arguments}") == refused("--turn was given twice (see --help)")
     }
