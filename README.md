@@ -1,17 +1,14 @@
 # Can the Show Go On
 
-`showgo` checks a musical's understudy cover. It says who goes on when people are out, which combinations of absences would cancel the show, which role to teach next, and what a schedule of lessons would gain.
+`showgo` is for the stage managers of a musical. You list the performers, the roles that each has learned, and the scenes that each role is in. It tells you who goes on when people are out, which combinations of absences would cancel the show, and which roles to teach next.
+
+## Tonight's cover sheet
+Build the program, and then give `cover` a company's file and the names of everyone who is out. The examples here use a small musical called The Lighthouse, and run from this folder.
 
     stet build -o tmp/showgo
+    tmp/showgo cover examples/lighthouse.txt Bea "Hana Ito"
 
-    tmp/showgo cover examples/lighthouse.txt Bea "Hana Ito"   # tonight's cover sheet
-    tmp/showgo cover examples/lighthouse.txt Dev --turn Ivy   # the same, when it's Ivy's turn
-    tmp/showgo sheets examples/lighthouse.txt --up-to 2       # the changes for every one or two absences
-    tmp/showgo risks examples/lighthouse.txt                  # the dangerous combinations
-    tmp/showgo teach examples/lighthouse.txt                  # the most useful lesson
-    tmp/showgo plan examples/lighthouse.txt --lessons 6       # a schedule of lessons
-
-The first of those prints:
+The sheet moves as few people as possible:
 
     Absent: Bea, Hana Ito
     The show goes on.
@@ -25,7 +22,20 @@ The first of those prints:
 
     Scenes to rehearse: Harbor, Tavern, Storm, Finale
 
-`cover` takes any number of names. `--up-to` takes 1 to 4, and is 1 for `sheets` and 4 for the others unless you give it. A *dangerous* combination cancels the show when no smaller part of it would.
+If the show can't go on, it names a group of roles that has too few performers instead.
+
+## The other commands
+    tmp/showgo sheets examples/lighthouse.txt --up-to 2
+    tmp/showgo risks examples/lighthouse.txt
+    tmp/showgo teach examples/lighthouse.txt
+    tmp/showgo plan examples/lighthouse.txt --lessons 6
+
+- `sheets` prints the usual cast, and the changes to it for every set of absences.
+- `risks` lists the *dangerous* combinations of absences, which cancel the show when no smaller part of them would.
+- `teach` names the most useful lesson, and lists each role that's worth teaching with its best pupil.
+- `plan` gives a schedule of lessons, and shows what each would gain.
+
+`--up-to` is the most people who are out at once. It takes 1 to 4, and is 1 for `sheets` and 4 for the others unless you give it.
 
 The exit code is 1 if `cover` or `risks` finds that the show is canceled, or if some set would still cancel it after a `plan`. It's 2 for a bad file, name or option, or output that can't be written.
 
@@ -42,18 +52,14 @@ There can be up to 64 scenes, 64 roles and 64 performers. A role lists its scene
     performer Cy: Mate
     performer Di:
 
-Every performer's line needs a colon, even if they know no roles yet. A role with no scenes doesn't need one.
-
-A list has to be on one line. So that a wrapped one such as `#2 Storm, #3 Finale` isn't taken for a comment, a line that begins with `#` and a digit from 0 to 9 is refused, indented or not. A wrapped line such as `# 2 Storm` is still a comment.
-
-A comment has to be a whole line. So that a note isn't taken for part of a name, every `#` in a performer's name must have a digit from 0 to 9 straight after it. `Swing #2` is a name, and a file with `performer Bo # learning: Mate` is refused. A note that begins with a digit, as in `Bo #2nd cover`, is still read as part of the name. The name of a role or a scene can have a `#` anywhere.
-
-Case and spaces don't count in matching the names of performers, roles and scenes, in the file or on the command line. All quotes and apostrophes, single or double, count as one character, and all hyphens and dashes as another. So `Pat O'Neil` and `Pat O´Neil` are one name, and so are Mary Ann and Maryann. A file that declares both is refused, and a name is always printed as it was declared.
-
-Names that are merely alike, such as Zoe and Zoë, or Anne-Marie and Anne Marie, are two people. So spell each person's name one way, or she could be cast in place of herself.
+Every performer's line needs a colon, even if they know no roles yet. A role with no scenes doesn't need one. A list has to be on one line, and a comment has to be a whole line.
 
 ## Taking turns
-`cover FILE Dev --turn Ivy` says that it's Ivy's turn to go on, so in the Lighthouse she plays the Mate in place of Dev. The option can come before or after the absent people. A name that isn't in the file, or that's also given as absent, is refused. So is a second `--turn`, even for the same person.
+`--turn` says whose turn it is to go on. Here Ivy plays the Mate in place of Dev, although Gus otherwise would:
+
+    tmp/showgo cover examples/lighthouse.txt Dev --turn Ivy
+
+The option can come before or after the absent people. A name that isn't in the file, or that's also given as absent, is refused. So is a second `--turn`, even for the same person.
 
 It starts from the answer without the option.
 - If the show can't go on, or the performer is already in place of someone, that answer stands.
@@ -74,13 +80,15 @@ Once a file has any learner line, even one with an empty list, `teach` and `plan
 The line can come anywhere in the file. It's refused if it has no colon, a star, or an undeclared performer or role, or if it's the second for its performer.
 
 ## Planning lessons
-With those three lines added to the Lighthouse, `plan FILE --up-to 3 --lessons 2` prints:
+    tmp/showgo plan examples/lighthouse.txt --up-to 3 --lessons 2
+
+That prints a row for today, and one for each lesson:
 
     The sets of absences that would still cancel the show:
-    Lesson  Role      Pupil     Scenes  1 out  2 out  3 out
-    Today                                   0      1     12
-    1       Daughter  Hana Ito       4      0      0      7
-    2       Ghost     Ivy            1      0      0      6
+    Lesson  Role      Pupil  Scenes  1 out  2 out  3 out
+    Today                                0      1     12
+    1       Daughter  Ada         4      0      0      5
+    2       Ghost     Bea         1      0      0      4
 
     More lessons would help.
 
@@ -96,6 +104,16 @@ Each lesson is the one that `teach` would name if the earlier ones had been lear
 
 **Picking one lesson at a time can miss a better combination.** Say that Cy could learn Mate or Cook, and Di only Mate. With `--each 1`, a plan may give Mate to Cy and leave Cook uncovered, although Mate for Di and Cook for Cy would cover both.
 
+## How names are matched
+Case and spaces don't count in matching the names of performers, roles and scenes, in the file or on the command line. All quotes and apostrophes, single or double, count as one character, and all hyphens and dashes as another. So `Pat O'Neil` and `Pat O´Neil` are one name, and so are Mary Ann and Maryann. A file that declares both is refused, and a name is always printed as it was declared.
+
+Names that are merely alike, such as Zoe and Zoë, or Anne-Marie and Anne Marie, are two people. So spell each person's name one way, or she could be cast in place of herself.
+
+## Where a `#` can go
+So that a wrapped list such as `#2 Storm, #3 Finale` isn't taken for a comment, a line that begins with `#` and a digit from 0 to 9 is refused, indented or not. A wrapped line such as `# 2 Storm` is still a comment.
+
+So that a note isn't taken for part of a name, every `#` in a performer's name must have a digit from 0 to 9 straight after it. `Swing #2` is a name, and a file with `performer Bo # learning: Mate` is refused. A note that begins with a digit, as in `Bo #2nd cover`, is still read as part of the name. The name of a role or a scene can have a `#` anywhere.
+
 ## Speed
 Each set of performers, roles or scenes is one 64-bit word. With 64 performers there are 679,120 sets of up to four absences. These times are for a company of 12 leads, 36 in the ensemble, 4 standbys and 12 swings, like the twenty that slow/load.sh runs. Each command uses one core, and about 1 MB of memory.
 
@@ -107,14 +125,17 @@ Each set of performers, roles or scenes is one 64-bit word. With 64 performers t
 | The same into a file | 0.1 s |
 | The same into a pipe | 0.2 to 0.4 s |
 
-Where most sets cancel the show, `risks` and `teach` take up to 0.2 s, and `sheets --up-to 4` about 0.4 s before the cost of writing. `sheets` also takes about that long if any name is over 62 bytes, or if a role and someone who knows it have over 59 bytes of name between them, and up to 3 s if all the names are long. `plan` does the work of `teach` once for each row of its table, and once more if it stops early. Twenty lessons took 3.5 s for the slowest company that was tried.
+Other companies can take much longer. The slowest that has been tried has 60 roles in a ring, each known to about three people, and four performers with no usual role. There `risks` took 0.2 s, and `teach` up to 0.5 s. `plan` does the work of `teach` once for each row of its table, and once more if it stops early. So with a few learner lines, `plan --lessons 20 --each 1` took up to 10 s.
+
+Where most sets cancel the show, `sheets --up-to 4` takes about 0.4 s before the cost of writing. It also takes about that long if any name is over 62 bytes, or if a role and someone who knows it have over 59 bytes of name between them, and up to 3 s if all the names are long.
 
 ## What's proved, and what's tested
 A *cover* fills each role once with someone present who knows it, and gives nobody two roles. A *true failure* names a group of roles and everyone present who knows one of them, and there are fewer of those people than roles.
 
 A lesson is *allowed* if a learner line lists it, or the file has no such lines. It *saves* a set of absences that cancels the show without it, and wouldn't with it. The *better* of two lessons saves more absences of one person, or if they tie, more of two, and so on. It may save fewer sets in all.
 
-**Proved,** for every company
+### What is proved
+These hold for every company.
 - Every file that's accepted gives a usual cast that's a cover.
 - In a file that's accepted, every `#` in a performer's name has a digit straight after it.
 - In a file that's accepted, every performer's line has a colon, and no line begins with `#` and a digit, indented or not. Splitting the file into lines is only tested.
@@ -130,30 +151,46 @@ A lesson is *allowed* if a learner line lists it, or the file has no such lines.
 - Each lesson of a plan saves a set, and keeps within `--lessons` and `--each`. It's allowed, no allowed lesson within those limits does better at that step, and the plan only stops early if none would save a set.
 - A plan picks the right one of its three last lines.
 
-**Where the proofs stop**
+### Where the proofs stop
 - They're about the company, the names and the options as they were read. They don't say that those are what you wrote.
 - After a plan's first lesson, they take "allowed" from the plan's own copy of the learner lines. That this copy still matches the file's is only tested.
 - They end before an answer is put into words, except for the line about having no turn, and the sheets that `sheets` gives after the usual cast.
 - They don't say that `sheets` prints a sheet for every set. With the long names that "Speed" mentions, they cover a sheet's text but not the printing of it.
 - They don't say that a command finishes. The search for a cover can't crash, but that isn't proved of the rest of the program.
 
-**Checked as the program runs,** although these are proved to pass. A cast that isn't a cover, or a failure that isn't true, would stop the program before it was printed.
-- The cast that `cover` prints, and the usual cast.
-- Every failure that `cover` or `sheets` prints, and the failure behind every combination that `risks` lists.
-- That each person in a chain of moves is present, and knows their new role.
+### What is also checked as the program runs
+These checks are proved to pass. A cast that isn't a cover, or a failure that isn't true, would stop the program before it was printed.
+- It checks the cast that `cover` prints, and the usual cast.
+- It checks every failure that `cover` or `sheets` prints, and the failure behind every combination that `risks` lists.
+- It checks that each person in a chain of moves is present, and knows their new role.
 
-**Only tested,** mostly against a plain model in src/model.tests
-- Reading the file and the absent people's names, with the usual slips in a colon, a comma, a line ending or a wrapped list. Some others get through: `performer Bo & Cy: Mate` is one person.
-- That names which differ only in case, in spaces, or in the form of a quote or a hyphen are one name, so that a file can't declare both. Every character of Unicode is tried as a quote and as a hyphen.
-- That learner lines are read as written or refused, and change nothing else about the company. So it's tested that they never count as cover.
-- That `--turn` reaches the search as it was given or is refused, that a second one is refused, and that the line about having no turn is printed after the sheet. That someone with no usual role always gets a role that changes hands, if they know one.
-- That `--lessons`, `--each` and `--up-to` are used as they were given.
-- That a note after a `#` in a performer's or a learner's line is refused or harmless unless it begins with a digit, and that names such as `Swing #2` and `Prelude in C#` are accepted. Other notes aren't caught: `performer Bo (learning): Mate` counts as cover.
-- The exit codes, including that of an answer or help that can't be written, and the words and tables of the answers above. The sheet that `cover` prints is read back and checked against the model.
-- `sheets` has one sheet for each set of absences, in order, with the same cast as `cover` gives. Its printed sheets are also read back and checked against the model.
-- The number of sets of each size in the table of `risks`, and the order of its list.
-- How ties go: between lessons, and between equally good casts, where the search without `--turn` picks the same one as src/reference_search.tests.
-- The reason that `teach` gives when it names no lesson.
-- That every command finishes within seconds on 64 performers, in test/largest.sh.
+### What is only tested
+Most of these tests compare the program with a plain model in src/model.tests.
+
+**Reading the file**
+- The file and the absent people's names are read as written. The usual slips in a colon, a comma, a line ending or a wrapped list are refused or harmless. Some others get through: `performer Bo & Cy: Mate` is one person.
+- A note after a `#` in a performer's or a learner's line is refused or harmless unless it begins with a digit, and names such as `Swing #2` and `Prelude in C#` are accepted. Other notes aren't caught: `performer Bo (learning): Mate` counts as cover.
+- Names that differ only in case, in spaces, or in the form of a quote or a hyphen are one name, so a file can't declare both. Every character of Unicode is tried as a quote and as a hyphen.
+- Learner lines are read as written or refused, and change nothing else about the company. So they never count as cover.
+
+**The command line**
+- `--lessons`, `--each` and `--up-to` are used as they were given.
+- `--turn` reaches the search as it was given or is refused, and a second one is refused.
+- The exit codes are right, including that of an answer or help that can't be written.
+
+**What is chosen**
+- Among equally good casts, the search without `--turn` picks the same one as src/reference_search.tests.
+- Someone with no usual role always gets their turn if they know a role that changes hands.
+- Ties between lessons go as NOTES.md says.
+
+**What is printed**
+- The words and tables of the answers are right. The sheets that `cover` and `sheets` print are read back and checked against the model.
+- The line about having no turn is printed after the sheet.
+- `sheets` has one sheet for each set of absences, in order, with the same cast as `cover` gives without `--turn`.
+- The table of `risks` has the right number of sets of each size, and its list is in the right order.
+- `teach` gives the right reason when it names no lesson.
+
+**Speed**
+- Every command finishes within seconds on the companies of 64 performers in test/largest.sh.
 
 The tests cover the proved rules too. In companies of 64, the dangers and the lessons are compared with repairing the casting for every set, and with trying every pupil for every role, and a plan's rows with running `risks` on a file that has its lessons.
