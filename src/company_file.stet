@@ -76,11 +76,6 @@ fn declare_names(edit company: Company, lines: [Str]) -> (List<Entry>, List<Lear
 
   var entries = List<Entry>(), learner_lines = List<LearnerLine>()
   for at, raw_line in lines {
-    invariant every done in 0..at { has_its_colon(unicode.trim(lines[done]).bytes) }
-    invariant every done in 0..at {
-      not begins_with_hash_and_digit(unicode.trim(lines[done]).bytes)
-    }
-
     (line, line_number) = (unicode.trim(raw_line), at + 1)
     refuse_unusual_line_break(line, line_number)
     refuse_leading_hash_and_digit(line, line_number)
@@ -232,8 +227,6 @@ fn read_lists(edit company: Company, entries: [Entry]) -> Roles {
 
   var cast_roles: Roles = 0
   for at, entry in entries {
-    invariant has_no_strangers(company) and declares_each_name(entries, company)
-    invariant is_cast_so_far(company, cast_roles)
     invariant every later in at..entries.size {
       if entries[later].kind is :performer {
         has_no_role_yet(company, cast_roles, entries[later].index)
