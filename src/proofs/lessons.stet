@@ -207,7 +207,7 @@ proof fn skipping_them_all(
 spec fn Contest.is_fair(self, company: Company, among: Performers, role: Role) -> Bool {
   opaque
 
-  (@leaders != 0 or is_closed(company, among, role, @saves))
+  (@leaders != 0 or is_without_pupils(company, among, role, @saves))
     and no_pupil_beats(company, among, role, @saves)
     and every pupil: Performer {
       has(@leaders, pupil)
@@ -216,7 +216,7 @@ spec fn Contest.is_fair(self, company: Company, among: Performers, role: Role) -
     }
 }
 
-spec fn is_closed(company: Company, among: Performers, role: Role, saves: [Int]) -> Bool {
+spec fn is_without_pupils(company: Company, among: Performers, role: Role, saves: [Int]) -> Bool {
   (every pupil: Performer { not is_eligible(company, among, role, pupil) })
     and every count in saves { count == 0 }
 }
